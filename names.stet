@@ -1,0 +1,20 @@
+// The hierarchy of names, such as "sat1/power/battery".
+
+const separator = '/'
+
+// A name is one or more parts with slashes between them, and no part is empty.
+pub fn is_name(text: Str) -> Bool { text.split(separator).all(part => not part.is_empty()) }
+
+// A branch is a name, which stands for itself and all that's below it, or "" for every name.
+pub fn is_branch(text: Str) -> Bool { text.is_empty() or is_name(text) }
+
+// Returns whether a name is in one of the branches. It looks up the name's ancestors, so it takes
+// no longer for a subscriber that has chosen thousands of branches.
+pub fn is_in_branches(name: Str, branches: Set<Text>) -> Bool {
+  if branches.has("") or branches.has(name) { return true }
+  for at, byte in name.bytes {
+    if byte == separator and branches.has(name[..at]) { return true }
+  }
+
+  false
+}
