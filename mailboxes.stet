@@ -1,0 +1,98 @@
+// What one subscriber hasn't read yet.
+//
+// Publishers fill a tray. The reader doesn't copy from it, but trades an empty tray for it, so
+// reading holds publishers up for the same few nanoseconds however much there is to read.
+
+import ./updates { TopicId, Update }
+
+const unwatched = -1
+
+pub type Tray<T: Plain> {
+  // Alarm changes, oldest first.
+  pub readonly alarms: List<Update<T>>,
+  // The number of alarm changes that came when there was no room left for them.
+  pub readonly lost_alarms: Int = 0,
+  // The latest update of each topic that has had one, even if that's an alarm change.
+  pub readonly latest: List<Update<T>>,
+}
+
+// Returns an empty tray, with all the memory that it will ever need.
+pub fn Tray.new(max_names: Size, alarm_capacity: Size) -> Tray<T> {
+  var tray = Tray<T> { alarms: [], latest: [] }
+  tray.alarms.reserve_exact(alarm_capacity)
+
+  // `put_in_order` puts the alarms there too.
+  tray.latest.reserve_exact(max_names + alarm_capacity)
+  tray
+}
+
+pub fn Tray.clear(edit self) {
+  @alarms.clear()
+  @lost_alarms = 0
+  @latest.clear()
+}
+
+// Rearranges a tray that lost nothing, so that `latest` has all of it in an order that never goes
+// backward: the alarm changes, and then the routine values that came after their topics' last ones.
+pub fn Tray.put_in_order(edit self) {
+  if @alarms.is_empty() { return }
+  @latest.retain(update => not update.is_alarm_change())
+  routine_count = @latest.size
+  @latest.extend(@alarms)
+  @latest.copy_items(0, @alarms.size, routine_count)
+  @latest[..@alarms.size].copy_from(@alarms)
+}
+
+pub type Mailbox<T: Plain> {
+  pub readonly tray: Tray<T>,
+  pub readonly alarm_capacity: Size,
+  // For each topic, either `unwatched` or the place where its latest update was put. Places are
+  // numbered on from one tray to the next, and this tray's begin at first_place. So a trade makes
+  // them all out of date by raising one number, and doesn't have to visit them.
+  places: List<Int>,
+  first_place: Int = 1,
+}
+
+pub fn Mailbox.new(max_names: Size, alarm_capacity: Size) -> Mailbox<T> {
+  Mailbox {
+    tray: Tray.new(max_names, alarm_capacity),
+    alarm_capacity,
+    places: List.filled(max_names, unwatched),
+  }
+}
+
+pub fn Mailbox.is_watching(self, id: TopicId) -> Bool { @places[id] != unwatched }
+
+pub fn Mailbox.watch(edit self, id: TopicId) {
+  if not @is_watching(id) { @places[id] = 0 }
+}
+
+// Takes in an update that has just been published, if its topic is watched.
+pub inline fn Mailbox.post(edit self, update: Update<T>) {
+  if not @is_watching(update.topic_id) { return }
+  @set_latest(update)
+  if not update.is_alarm_change() { return }
+  if @tray.alarms.size < @alarm_capacity {
+    @tray.alarms.push(update)
+  } else {
+    @tray.lost_alarms += 1
+  }
+}
+
+// Makes this the latest update of a watched topic, in place of any that's unread.
+pub inline fn Mailbox.set_latest(edit self, update: Update<T>) {
+  edit place = @places[update.topic_id]
+  if place >= @first_place {
+    @tray.latest[place - @first_place] = update
+  } else {
+    place = @first_place + @tray.latest.size
+    @tray.latest.push(update)
+  }
+}
+
+// Gives the reader all that's unread, and keeps the reader's old tray to fill next.
+pub fn Mailbox.trade(edit self, edit tray: Tray<T>) {
+  tray.clear()
+  @first_place += @tray.latest.size
+  swap(edit @tray, edit tray)
+}

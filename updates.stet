@@ -1,0 +1,20 @@
+// What a subscriber receives.
+
+pub type Level = normal | warning | critical
+
+// Stands for a name. A bus numbers its names from 0, in the order that they were registered.
+pub type TopicId = u32
+
+// One published value. T is plain, so an update has a fixed size and owns no memory.
+pub data Update<T: Plain> {
+  topic_id: TopicId,
+  // The bus numbers all of its updates from 1, in the order that they were published.
+  sequence: Int,
+  value: T,
+  level: Level,
+  // The level of the value before this one under the same name, or normal if there was none.
+  previous_level: Level,
+}
+
+// An update that isn't an alarm change is routine, even if its name is still in alarm.
+pub fn Update.is_alarm_change(self) -> Bool { @level != @previous_level }
