@@ -17,7 +17,23 @@ pub port type Bus<T: Plain> {
   topic_names: List<Text> = [],
   current: List<Update<T>?> = [],
   last_sequence: Int = 0,
+  subscriptions: List<Subscription<T>> = [],
+  // How many names are added to a picture before publishers get the lock back.
+  names_per_step: Size = 256,
 }
+
+// The bus's side of a Subscriber.
+internal type Subscription<T: Plain> {
+  key: tasks.Notify,
+  branches: Set<Text>,
+  mailbox: Mailbox<T>,
+  is_opening: Bool = true,
+  // The topics below this id have been added to the picture that's being taken.
+  pictured_count: Size = 0,
+}
+
+// What became of a reader's attempt to trade trays.
+internal type Collected = traded | picture_unfinished
 
 // Returns a bus for values of type T, with room for max_names different names.
 pub fn Bus.new(max_names: NameCount) -> Bus<T> uses tasks {
@@ -44,6 +60,10 @@ fn Bus.add_name(edit self, name: Str) -> TopicId {
   @ids[name] = id
   @topic_names.push(name)
   @current.push(none)
+  for edit subscription in @subscriptions {
+    if names.is_in_branches(name, subscription.branches) { subscription.mailbox.watch(id) }
+  }
+
   id
 }
 
@@ -54,8 +74,56 @@ pub fn Bus.name_of(self, id: TopicId) -> Text? { copy @topic_names.get(id) }
 pub fn Bus.publish(edit self, topic: Topic, value: T, level: Level) fails Problem {
   if topic.bus_key != @key { fail :wrong_bus }
 
-  edit current = @current[topic.id]
   @last_sequence += 1
-  previous_level = current?.level else :normal
-  current = Update<T> { topic_id: topic.id, sequence: @last_sequence, value, level, previous_level }
+  previous_level = @current[topic.id]?.level else :normal
+  update = Update<T> { topic_id: topic.id, sequence: @last_sequence, value, level, previous_level }
+  @current[topic.id] = update
+  for edit subscription in @subscriptions { subscription.mailbox.post(update) }
+}
+
+internal fn Bus.name_limit(self) -> NameCount { @max_names }
+
+internal fn Bus.attach(edit self, take subscription: Subscription<T>) {
+  @subscriptions.push(subscription)
+}
+
+// Returns the subscription, so that its memory is freed after the lock is released.
+internal fn Bus.detach(edit self, key: tasks.Notify) -> Subscription<T> fails Problem {
+  @subscriptions.swap_remove(@position_of(key))
+}
+
+fn Bus.position_of(self, key: tasks.Notify) -> Size {
+  @subscriptions.find_where(subscription => subscription.key == key) else fail Problem.wrong_bus
+}
+
+// Trades the reader's tray for the one in its mailbox. If the reader is owed a picture, each call
+// takes a step of that instead, and the call that finishes it makes the trade.
+//
+// A picture is taken by putting each topic's current value in the mailbox, where publishers keep
+// replacing it like any unread value. So although that takes many steps, the tray then holds the
+// current value of every watched topic, and the trade both fixes the picture and starts the stream.
+internal fn Bus.collect(edit self, key: tasks.Notify, edit tray: Tray<T>) -> Collected
+    fails Problem {
+  edit subscription = @subscriptions[@position_of(key)]
+  if subscription.is_opening {
+    end = min(subscription.pictured_count + @names_per_step, @current.size)
+    subscription.extend_picture(@topic_names[..end], @current[..end])
+    if end < @current.size { return :picture_unfinished }
+    subscription.is_opening = false
+    subscription.pictured_count = 0
+  }
+
+  subscription.mailbox.trade(edit tray)
+  :traded
+}
+
+// Adds those of these topics that the picture hasn't reached yet.
+fn Subscription.extend_picture(edit self, topic_names: [Text], current: [Update<T>?]) {
+  for index in @pictured_count..current.size {
+    id = u32(index)
+    if @is_opening and names.is_in_branches(topic_names[id], @branches) { @mailbox.watch(id) }
+    if @mailbox.is_watching(id) and current[id] is some(update) { @mailbox.set_latest(update) }
+  }
+
+  @pictured_count = current.size
 }

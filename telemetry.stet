@@ -2,9 +2,10 @@
 
 pub module
 
-part bus
+part bus, subscribers
 
 import tasks
+import ./mailboxes { Mailbox, Tray }
 import ./names
 import ./updates
 

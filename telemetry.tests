@@ -43,3 +43,35 @@ test "a problem says what was wrong" {
   expect "{Problem.too_many_names(4)}" == "the bus already has its max_names of 4"
   expect "{Problem.wrong_bus}" == "the topic or subscriber belongs to another bus"
 }
+
+fn publish(name: Str, value: Int, level: Level = :normal) {
+  Telemetry.publish(Telemetry.register(name), value, level)
+}
+
+fn shown(updates: [Update<Int>]) -> Text {
+  updates.map(update => "{Telemetry.name_of(update.topic_id) else "?"}={update.value}").join(" ")
+}
+
+test "the opening picture has the current value of each name in the branches, once" {
+  publish("sat1/battery", 1, :critical)
+  publish("sat2/battery", 2)
+  publish("sat1/battery", 3)
+  publish("sat1/wheel", 4)
+  _ = Telemetry.register("sat1/unheard")
+
+  console = subscribe(Telemetry, ["sat1", "sat1/wheel"], 4)
+  expect shown(console.tray.latest) == "sat1/battery=3 sat1/wheel=4"
+}
+
+test "a picture of many names is taken in several steps, and misses none" {
+  with Telemetry = Bus<Int>.new(1000) {
+    for n in 0..1000 { publish("sensor/{n}", n) }
+    console = subscribe(Telemetry, [""], 0)
+    expect console.tray.latest.map(update => update.value) == List.filled_by(1000, n => n)
+    expect Telemetry.collect.calls.size == 4
+  }
+}
+
+test "a branch with an empty part is refused, since it could never match" {
+  expect subscribe(Telemetry, ["sat1", "sat2/"], 4) fails Problem.invalid_name("sat2/")
+}
