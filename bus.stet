@@ -105,7 +105,7 @@ fn Bus.position_of(self, key: tasks.Notify) -> Size {
 internal fn Bus.collect(edit self, key: tasks.Notify, edit tray: Tray<T>) -> Collected
     fails Problem {
   edit subscription = @subscriptions[@position_of(key)]
-  if subscription.is_opening {
+  if subscription.is_opening or subscription.mailbox.tray.lost_alarms > 0 {
     end = min(subscription.pictured_count + @names_per_step, @current.size)
     subscription.extend_picture(@topic_names[..end], @current[..end])
     if end < @current.size { return :picture_unfinished }

@@ -7,30 +7,81 @@ pub unique type Subscriber<T: Plain> {
   key: tasks.Notify,
   // What was last collected, which deliveries borrow from.
   tray: Tray<T>,
+  stage: Stage = :subscribed,
+}
+
+// The opening picture is collected on subscribing, and the first `receive` only has to present it.
+type Stage = subscribed | opened | streaming
+
+// After applying a delivery's updates in order, a reader has the values that its branches all had
+// at one instant. A delivery borrows from its Subscriber, and lasts until the next `receive`.
+pub type Delivery<T: Plain> =
+  // The first delivery. It has the current value of each name that has ever had one.
+  | opening([Update<T>])
+  // Every alarm change since the last delivery, oldest first, and then the latest value of each
+  // name that has had a routine one since both that delivery and its last alarm change.
+  | changes([Update<T>])
+  | overflowed(Overflow<T>)
+
+// More alarm changes came than the queue could hold. The stream goes on from the picture.
+pub data Overflow<T: Plain> {
+  // The alarm changes that filled the queue, oldest first. They came before the picture.
+  alarms: [Update<T>],
+  // How many more came between those and the picture.
+  lost_alarms: Int,
+  picture: [Update<T>],
 }
 
 // Subscribes to some branches, such as "sat1/power", or to "" for everything, and takes the opening
-// picture. Up to alarm_capacity alarm changes can wait to be read.
+// picture for the first `receive`. Up to alarm_capacity alarm changes can wait to be read.
 //
 // The bus fills the mailbox until `unsubscribe` is called.
 pub fn subscribe<T: Plain>(bus: port Bus<T>, branches: [Str], alarm_capacity: Size) -> Subscriber<T>
     fails Problem uses tasks {
+  var subscriber = attach(bus, branches, alarm_capacity)
+  subscriber.collect(bus)
+  subscriber
+}
+
+fn attach<T: Plain>(bus: port Bus<T>, branches: [Str], alarm_capacity: Size) -> Subscriber<T> {
   for branch in branches {
-    if not names.is_branch(branch) { fail :invalid_name(branch) }
+    if not names.is_branch(branch) { fail Problem.invalid_name(branch) }
   }
 
   // All of the memory is allocated here, where publishers don't have to wait for it.
   key = tasks.Notify.new()
   max_names = bus.name_limit()
-  var subscriber = Subscriber<T> { key, tray: Tray.new(max_names, alarm_capacity) }
   bus.attach(Subscription {
     key,
     branches: Set.of(branches.map(branch => Text(branch))),
     mailbox: Mailbox.new(max_names, alarm_capacity),
   })
 
-  subscriber.collect(bus)
-  subscriber
+  Subscriber { key, tray: Tray.new(max_names, alarm_capacity) }
+}
+
+// Makes everything that this subscriber hasn't read its `delivery`.
+pub fn Subscriber.receive(edit self, bus: port Bus<T>) fails Problem uses tasks {
+  if @stage is :subscribed {
+    @stage = :opened
+    return
+  }
+
+  @collect(bus)
+  @stage = :streaming
+  if @tray.lost_alarms == 0 { @tray.put_in_order() }
+}
+
+// Returns what the last `receive` got.
+pub fn Subscriber.delivery(self) -> Delivery<T> {
+  // Any alarm changes in the first tray came before the opening picture, so they aren't owed.
+  if @stage is not :streaming { return :opening(@tray.latest) }
+  if @tray.lost_alarms == 0 { return :changes(@tray.latest) }
+  :overflowed(Overflow {
+    alarms: @tray.alarms,
+    lost_alarms: @tray.lost_alarms,
+    picture: @tray.latest,
+  })
 }
 
 pub fn Subscriber.unsubscribe(take self, bus: port Bus<T>) fails Problem { _ = bus.detach(@key) }

@@ -52,6 +52,17 @@ fn shown(updates: [Update<Int>]) -> Text {
   updates.map(update => "{Telemetry.name_of(update.topic_id) else "?"}={update.value}").join(" ")
 }
 
+fn next(edit console: Subscriber<Int>) -> Text {
+  console.receive(Telemetry)
+  match console.delivery() {
+    :opening(picture) => "opening {shown(picture)}"
+    :changes(changes) => "changes {shown(changes)}"
+    :overflowed(Overflow { alarms, lost_alarms, picture }) => {
+      "alarms {shown(alarms)}, lost {lost_alarms}, picture {shown(picture)}"
+    }
+  }
+}
+
 test "the opening picture has the current value of each name in the branches, once" {
   publish("sat1/battery", 1, :critical)
   publish("sat2/battery", 2)
@@ -59,19 +70,80 @@ test "the opening picture has the current value of each name in the branches, on
   publish("sat1/wheel", 4)
   _ = Telemetry.register("sat1/unheard")
 
-  console = subscribe(Telemetry, ["sat1", "sat1/wheel"], 4)
-  expect shown(console.tray.latest) == "sat1/battery=3 sat1/wheel=4"
+  var console = subscribe(Telemetry, ["sat1", "sat1/wheel"], 4)
+  expect next(edit console) == "opening sat1/battery=3 sat1/wheel=4"
 }
 
 test "a picture of many names is taken in several steps, and misses none" {
   with Telemetry = Bus<Int>.new(1000) {
     for n in 0..1000 { publish("sensor/{n}", n) }
-    console = subscribe(Telemetry, [""], 0)
-    expect console.tray.latest.map(update => update.value) == List.filled_by(1000, n => n)
+    var console = subscribe(Telemetry, [""], 0)
     expect Telemetry.collect.calls.size == 4
+    expect console.delivery() is :opening(picture)
+      and picture.map(update => update.value) == List.filled_by(1000, n => n)
   }
 }
 
 test "a branch with an empty part is refused, since it could never match" {
   expect subscribe(Telemetry, ["sat1", "sat2/"], 4) fails Problem.invalid_name("sat2/")
+}
+
+test "the stream starts where the opening picture was taken, however late that's read" {
+  publish("sat1/battery", 1)
+  var console = subscribe(Telemetry, ["sat1"], 4)
+  publish("sat1/battery", 2, :critical)
+  publish("sat1/battery", 3)
+  publish("sat1/new", 4)
+  publish("sat2/new", 5, :critical)
+
+  expect next(edit console) == "opening sat1/battery=1"
+  expect next(edit console) == "changes sat1/battery=2 sat1/battery=3 sat1/new=4"
+  expect next(edit console) == "changes "
+}
+
+test "a slow console gets merged values, while a quick one gets them all" {
+  var quick = subscribe(Telemetry, [""], 4), slow = subscribe(Telemetry, [""], 4)
+  expect next(edit quick) == "opening " and next(edit slow) == "opening "
+  for value in 1..=3 {
+    publish("wheel", value)
+    expect next(edit quick) == "changes wheel={value}"
+  }
+
+  expect next(edit slow) == "changes wheel=3"
+}
+
+test "a console whose queue overflows is told so and given a fresh picture, and no other is" {
+  publish("quiet", 0)
+  var small = subscribe(Telemetry, [""], 2), large = subscribe(Telemetry, [""], 3)
+  expect next(edit small) == "opening quiet=0" and next(edit large) == "opening quiet=0"
+  publish("heater", 1, :warning)
+  publish("heater", 2, :critical)
+  publish("heater", 3, :normal)
+  publish("heater", 4, :normal)
+
+  expect next(edit large) == "changes heater=1 heater=2 heater=3 heater=4"
+  expect next(edit small) == "alarms heater=1 heater=2, lost 1, picture heater=4 quiet=0"
+
+  publish("heater", 5, :warning)
+  expect next(edit small) == "changes heater=5"
+}
+
+test "a subscriber that leaves gives up its mailbox, and the others carry on" {
+  first = subscribe(Telemetry, [""], 4)
+  var second = subscribe(Telemetry, [""], 4)
+  key = first.key
+  first.unsubscribe(Telemetry)
+  expect Telemetry.detach(key) fails :wrong_bus
+
+  publish("wheel", 1)
+  expect next(edit second) == "opening " and next(edit second) == "changes wheel=1"
+}
+
+test "a subscriber can't read from another bus" {
+  var console = subscribe(Telemetry, [""], 4)
+  _ = next(edit console)
+  with Telemetry = Bus<Int>.new(4) {
+    _other = subscribe(Telemetry, [""], 4)
+    expect next(edit console) fails Problem.wrong_bus
+  }
 }
