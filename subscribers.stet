@@ -7,11 +7,9 @@ pub unique type Subscriber<T: Plain> {
   key: tasks.Notify,
   // What was last collected, which deliveries borrow from.
   tray: Tray<T>,
-  stage: Stage = :subscribed,
+  trade_count: Int = 0,
+  has_received: Bool = false,
 }
-
-// The opening picture is collected on subscribing, and the first `receive` only has to present it.
-type Stage = subscribed | opened | streaming
 
 // After applying a delivery's updates in order, a reader has the values that its branches all had
 // at one instant. A delivery borrows from its Subscriber, and lasts until the next `receive`.
@@ -62,20 +60,15 @@ fn attach<T: Plain>(bus: port Bus<T>, branches: [Str], alarm_capacity: Size) -> 
 
 // Makes everything that this subscriber hasn't read its `delivery`.
 pub fn Subscriber.receive(edit self, bus: port Bus<T>) fails Problem uses tasks {
-  if @stage is :subscribed {
-    @stage = :opened
-    return
-  }
-
-  @collect(bus)
-  @stage = :streaming
-  if @tray.lost_alarms == 0 { @tray.put_in_order() }
+  // The opening picture was collected on subscribing.
+  if @has_received { @collect(bus) }
+  @has_received = true
 }
 
 // Returns what the last `receive` got.
 pub fn Subscriber.delivery(self) -> Delivery<T> {
   // Any alarm changes in the first tray came before the opening picture, so they aren't owed.
-  if @stage is not :streaming { return :opening(@tray.latest) }
+  if @trade_count == 1 { return :opening(@tray.latest) }
   if @tray.lost_alarms == 0 { return :changes(@tray.latest) }
   :overflowed(Overflow {
     alarms: @tray.alarms,
@@ -88,5 +81,15 @@ pub fn Subscriber.unsubscribe(take self, bus: port Bus<T>) fails Problem { _ = b
 
 // Trades trays with the bus, after taking a picture if one is owed.
 fn Subscriber.collect(edit self, bus: port Bus<T>) {
-  while bus.collect(@key, edit @tray) is :picture_unfinished { _ = tasks.yield_now() }
+  while @collect_once(bus) is :picture_unfinished { _ = tasks.yield_now() }
+}
+
+fn Subscriber.collect_once(edit self, bus: port Bus<T>) -> Collected {
+  collected = bus.collect(@key, edit @tray)
+  if collected is :traded {
+    @trade_count += 1
+    if @trade_count > 1 and @tray.lost_alarms == 0 { @tray.put_in_order() }
+  }
+
+  collected
 }
