@@ -17,6 +17,7 @@ pub port type Bus<T: Plain> {
   topic_names: List<Text> = [],
   current: List<Update<T>?> = [],
   last_sequence: Int = 0,
+  is_closed: Bool = false,
   subscriptions: List<Subscription<T>> = [],
   // How many names are added to a picture before publishers get the lock back.
   names_per_step: Size = 256,
@@ -24,7 +25,9 @@ pub port type Bus<T: Plain> {
 
 // The bus's side of a Subscriber.
 internal type Subscription<T: Plain> {
+  // This identifies the subscription, and its reader waits on it.
   key: tasks.Notify,
+  is_reader_waiting: Bool = false,
   branches: Set<Text>,
   mailbox: Mailbox<T>,
   is_opening: Bool = true,
@@ -33,7 +36,7 @@ internal type Subscription<T: Plain> {
 }
 
 // What became of a reader's attempt to trade trays.
-internal type Collected = traded | picture_unfinished
+internal type Collected = traded | picture_unfinished | ended
 
 // Returns a bus for values of type T, with room for max_names different names.
 pub fn Bus.new(max_names: NameCount) -> Bus<T> uses tasks {
@@ -71,7 +74,8 @@ fn Bus.add_name(edit self, name: Str) -> TopicId {
 pub fn Bus.name_of(self, id: TopicId) -> Text? { copy @topic_names.get(id) }
 
 // Posts a value. It's an alarm change if its level differs from the topic's last one.
-pub fn Bus.publish(edit self, topic: Topic, value: T, level: Level) fails Problem {
+pub fn Bus.publish(edit self, topic: Topic, value: T, level: Level) fails Problem uses tasks {
+  if @is_closed { fail :closed }
   if topic.bus_key != @key { fail :wrong_bus }
 
   @last_sequence += 1
@@ -79,6 +83,23 @@ pub fn Bus.publish(edit self, topic: Topic, value: T, level: Level) fails Proble
   update = Update<T> { topic_id: topic.id, sequence: @last_sequence, value, level, previous_level }
   @current[topic.id] = update
   for edit subscription in @subscriptions { subscription.mailbox.post(update) }
+  @wake_readers()
+}
+
+// Ends publishing. Each subscriber still gets all that it hasn't read.
+pub fn Bus.close(edit self) uses tasks {
+  @is_closed = true
+  @wake_readers()
+}
+
+// A wake costs far more than a post, so a reader gets one only if it's waiting, and only once.
+fn Bus.wake_readers(edit self) {
+  for edit subscription in @subscriptions {
+    if subscription.is_reader_waiting and (@is_closed or subscription.mailbox.has_unread()) {
+      subscription.is_reader_waiting = false
+      subscription.key.wake_all()
+    }
+  }
 }
 
 internal fn Bus.name_limit(self) -> NameCount { @max_names }
@@ -96,6 +117,14 @@ fn Bus.position_of(self, key: tasks.Notify) -> Size {
   @subscriptions.find_where(subscription => subscription.key == key) else fail Problem.wrong_bus
 }
 
+// Returns true if there's something to read or the bus is closed, and otherwise asks for a wake.
+internal fn Bus.is_ready_or_wake(edit self, key: tasks.Notify) -> Bool fails Problem {
+  edit subscription = @subscriptions[@position_of(key)]
+  is_ready = @is_closed or subscription.mailbox.has_unread()
+  subscription.is_reader_waiting = not is_ready
+  is_ready
+}
+
 // Trades the reader's tray for the one in its mailbox. If the reader is owed a picture, each call
 // takes a step of that instead, and the call that finishes it makes the trade.
 //
@@ -105,6 +134,8 @@ fn Bus.position_of(self, key: tasks.Notify) -> Size {
 internal fn Bus.collect(edit self, key: tasks.Notify, edit tray: Tray<T>) -> Collected
     fails Problem {
   edit subscription = @subscriptions[@position_of(key)]
+  subscription.is_reader_waiting = false
+  has_ended = @is_closed and not subscription.is_opening and not subscription.mailbox.has_unread()
   if subscription.is_opening or subscription.mailbox.tray.lost_alarms > 0 {
     end = min(subscription.pictured_count + @names_per_step, @current.size)
     subscription.extend_picture(@topic_names[..end], @current[..end])
@@ -114,7 +145,7 @@ internal fn Bus.collect(edit self, key: tasks.Notify, edit tray: Tray<T>) -> Col
   }
 
   subscription.mailbox.trade(edit tray)
-  :traded
+  if has_ended { :ended } else { :traded }
 }
 
 // Adds those of these topics that the picture hasn't reached yet.

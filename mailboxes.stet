@@ -61,6 +61,8 @@ pub fn Mailbox.new(max_names: Size, alarm_capacity: Size) -> Mailbox<T> {
   }
 }
 
+pub fn Mailbox.has_unread(self) -> Bool { not @tray.latest.is_empty() }
+
 pub fn Mailbox.is_watching(self, id: TopicId) -> Bool { @places[id] != unwatched }
 
 pub fn Mailbox.watch(edit self, id: TopicId) {

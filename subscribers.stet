@@ -37,7 +37,7 @@ pub data Overflow<T: Plain> {
 pub fn subscribe<T: Plain>(bus: port Bus<T>, branches: [Str], alarm_capacity: Size) -> Subscriber<T>
     fails Problem uses tasks {
   var subscriber = attach(bus, branches, alarm_capacity)
-  subscriber.collect(bus)
+  _ = subscriber.collect(bus)
   subscriber
 }
 
@@ -58,11 +58,22 @@ fn attach<T: Plain>(bus: port Bus<T>, branches: [Str], alarm_capacity: Size) -> 
   Subscriber { key, tray: Tray.new(max_names, alarm_capacity) }
 }
 
-// Makes everything that this subscriber hasn't read its `delivery`.
-pub fn Subscriber.receive(edit self, bus: port Bus<T>) fails Problem uses tasks {
+// Waits until there's something to read, and makes all of it the subscriber's `delivery`. If the
+// timeout passes first, that's an empty list of changes.
+//
+// Returns false once the bus is closed and everything has been read. If the task is canceled, this
+// fails, and leaves what's unread in the mailbox.
+pub fn Subscriber.receive(edit self, bus: port Bus<T>, timeout: Duration = forever) -> Bool
+    fails Problem | tasks.CancelReason uses tasks {
   // The opening picture was collected on subscribing.
-  if @has_received { @collect(bus) }
-  @has_received = true
+  if not replace(edit @has_received, true) { return true }
+
+  if timeout > 0s {
+    _ = @key.wait_until(timeout, () => bus.is_ready_or_wake(@key))
+  }
+
+  if tasks.cancel_reason() is some(reason) { fail reason }
+  @collect(bus) is not :ended
 }
 
 // Returns what the last `receive` got.
@@ -79,14 +90,19 @@ pub fn Subscriber.delivery(self) -> Delivery<T> {
 
 pub fn Subscriber.unsubscribe(take self, bus: port Bus<T>) fails Problem { _ = bus.detach(@key) }
 
-// Trades trays with the bus, after taking a picture if one is owed.
-fn Subscriber.collect(edit self, bus: port Bus<T>) {
-  while @collect_once(bus) is :picture_unfinished { _ = tasks.yield_now() }
+// Trades trays with the bus, after taking a picture if one is owed. That has a bounded number of
+// steps, so a task that's canceled meanwhile finishes it.
+fn Subscriber.collect(edit self, bus: port Bus<T>) -> Collected {
+  loop {
+    collected = @collect_once(bus)
+    if collected is not :picture_unfinished { return collected }
+    if not tasks.is_canceled() { _ = tasks.yield_now() }
+  }
 }
 
 fn Subscriber.collect_once(edit self, bus: port Bus<T>) -> Collected {
   collected = bus.collect(@key, edit @tray)
-  if collected is :traded {
+  if collected is not :picture_unfinished {
     @trade_count += 1
     if @trade_count > 1 and @tray.lost_alarms == 0 { @tray.put_in_order() }
   }

@@ -14,7 +14,7 @@ pub type TopicId = updates.TopicId
 pub type Update<T: Plain> = updates.Update<T>
 
 // A call that fails with one of these has changed nothing.
-pub type Problem = invalid_name(Text) | too_many_names(Size) | wrong_bus
+pub type Problem = invalid_name(Text) | too_many_names(Size) | wrong_bus | closed
 
 Problem is Shown {
   fn text(self) -> Text {
@@ -22,6 +22,7 @@ Problem is Shown {
       :invalid_name(name) => "\"{name}\" has an empty part, so it isn't a name"
       :too_many_names(limit) => "the bus already has its max_names of {limit}"
       :wrong_bus => "the topic or subscriber belongs to another bus"
+      :closed => "the bus is closed"
     }
   }
 }

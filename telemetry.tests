@@ -1,3 +1,5 @@
+import sim
+
 locked port Telemetry = Bus<Int>
 
 with Telemetry = Bus<Int>.new(4)
@@ -42,6 +44,7 @@ test "a problem says what was wrong" {
   expect "{Problem.invalid_name("a/")}" == `"a/" has an empty part, so it isn't a name`
   expect "{Problem.too_many_names(4)}" == "the bus already has its max_names of 4"
   expect "{Problem.wrong_bus}" == "the topic or subscriber belongs to another bus"
+  expect "{Problem.closed}" == "the bus is closed"
 }
 
 fn publish(name: Str, value: Int, level: Level = :normal) {
@@ -52,8 +55,8 @@ fn shown(updates: [Update<Int>]) -> Text {
   updates.map(update => "{Telemetry.name_of(update.topic_id) else "?"}={update.value}").join(" ")
 }
 
-fn next(edit console: Subscriber<Int>) -> Text {
-  console.receive(Telemetry)
+fn next(edit console: Subscriber<Int>, timeout: Duration = 0s) -> Text {
+  if not console.receive(Telemetry, timeout) { return "closed" }
   match console.delivery() {
     :opening(picture) => "opening {shown(picture)}"
     :changes(changes) => "changes {shown(changes)}"
@@ -146,4 +149,79 @@ test "a subscriber can't read from another bus" {
     _other = subscribe(Telemetry, [""], 4)
     expect next(edit console) fails Problem.wrong_bus
   }
+}
+
+// Returns a console that has read its opening picture.
+fn opened(branch: Str) -> Subscriber<Int> {
+  var console = subscribe(Telemetry, [branch], 4)
+  _ = next(edit console)
+  console
+}
+
+test "a waiting console is woken by its own branch, and by no other" {
+  sim.set_max_delay(0ms)
+  var console = opened("sat1")
+  start = Clock.monotonic()
+  (delivery, _) = tasks.all(
+    () => next(edit console, forever),
+    () => for name in ["sat2/wheel", "sat1/wheel"] {
+      _ = tasks.sleep(1s)
+      publish(name, 1)
+    },
+  )
+
+  expect delivery == "changes sat1/wheel=1" and Clock.monotonic() - start == 2s
+  expect Telemetry.is_ready_or_wake.calls.size == 2
+}
+
+test "a wait that times out delivers no changes" {
+  sim.set_max_delay(0ms)
+  var console = opened("")
+  start = Clock.monotonic()
+  expect next(edit console, 5s) == "changes " and Clock.monotonic() - start == 5s
+}
+
+test "a canceled console stops, whether or not it had to wait, and loses nothing" {
+  var console = opened("")
+  _ = tasks.within(1s, () => {
+    expect next(edit console, forever) fails tasks.CancelReason.timed_out
+    publish("heater", 1, :critical)
+    expect next(edit console, forever) fails tasks.CancelReason.timed_out
+  })
+
+  expect next(edit console) == "changes heater=1"
+}
+
+test "closing ends publishing, and each console ends once it has read everything" {
+  var console = opened("")
+  publish("heater", 1, :critical)
+  Telemetry.close()
+  expect publish("heater", 2) fails Problem.closed
+  expect next(edit console, forever) == "changes heater=1"
+  expect next(edit console, forever) == "closed" and next(edit console) == "closed"
+
+  var latecomer = subscribe(Telemetry, [""], 4)
+  expect next(edit latecomer) == "opening heater=1" and next(edit latecomer) == "closed"
+}
+
+test "an overflow is still reported after the bus has closed" {
+  var console = subscribe(Telemetry, [""], 0)
+  publish("heater", 1, :critical)
+  Telemetry.close()
+  expect next(edit console) == "opening "
+  expect next(edit console) == "alarms , lost 1, picture heater=1"
+  expect next(edit console) == "closed"
+}
+
+test "closing wakes a waiting console" {
+  var console = opened("")
+  (delivery, _) = tasks.all(
+    () => next(edit console, forever),
+    () => {
+      _ = tasks.sleep(1s)
+      Telemetry.close()
+    },
+  )
+
+  expect delivery == "closed"
 }
