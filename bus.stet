@@ -8,6 +8,9 @@ pub type NameCount = Int where 0 <= it <= 1 << 32
 // A name that has been looked up, so that publishing doesn't have to. Any thread can have a copy.
 pub type Topic { pub readonly id: TopicId, bus_key: tasks.Notify }
 
+// A value that's ready to be published.
+pub data Sample<T: Plain> { topic: Topic, value: T, level: Level = :normal }
+
 pub port type Bus<T: Plain> {
   // Nothing waits on this. It's unique, so it tells this bus's topics from another's.
   key: tasks.Notify,
@@ -75,15 +78,31 @@ pub fn Bus.name_of(self, id: TopicId) -> Text? { copy @topic_names.get(id) }
 
 // Posts a value. It's an alarm change if its level differs from the topic's last one.
 pub fn Bus.publish(edit self, topic: Topic, value: T, level: Level) fails Problem uses tasks {
-  if @is_closed { fail :closed }
-  if topic.bus_key != @key { fail :wrong_bus }
+  @publish_all([Sample<T> { topic, value, level }])
+}
 
-  @last_sequence += 1
-  previous_level = @current[topic.id]?.level else :normal
-  update = Update<T> { topic_id: topic.id, sequence: @last_sequence, value, level, previous_level }
-  @current[topic.id] = update
-  for edit subscription in @subscriptions { subscription.mailbox.post(update) }
+// Posts several values in order, such as a frame from a satellite. No delivery has just a part of
+// them, and the bus is locked only once, which is much quicker when threads compete for it.
+pub fn Bus.publish_all(edit self, samples: [Sample<T>]) fails Problem uses tasks {
+  if @is_closed { fail :closed }
+  if samples.any(sample => sample.topic.bus_key != @key) { fail :wrong_bus }
+
+  for sample in samples { @post(sample) }
   @wake_readers()
+}
+
+inline fn Bus.post(edit self, sample: Sample<T>) {
+  @last_sequence += 1
+  update = Update<T> {
+    topic_id: sample.topic.id,
+    sequence: @last_sequence,
+    value: sample.value,
+    level: sample.level,
+    previous_level: @current[sample.topic.id]?.level else :normal,
+  }
+
+  @current[update.topic_id] = update
+  for edit subscription in @subscriptions { subscription.mailbox.post(update) }
 }
 
 // Ends publishing. Each subscriber still gets all that it hasn't read.

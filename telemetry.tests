@@ -225,3 +225,23 @@ test "closing wakes a waiting console" {
 
   expect delivery == "closed"
 }
+
+test "a frame's values are published in order, with each of its alarm changes" {
+  var console = opened("")
+  (heater, wheel) = (Telemetry.register("heater"), Telemetry.register("wheel"))
+  Telemetry.publish_all([
+    Sample { topic: wheel, value: 1 },
+    Sample { topic: heater, value: 2, level: :critical },
+    Sample { topic: heater, value: 3 },
+    Sample { topic: wheel, value: 4 },
+  ])
+
+  expect next(edit console) == "changes heater=2 heater=3 wheel=4"
+}
+
+test "a frame that's refused publishes nothing" {
+  var console = opened(""), other = Bus<Int>.new(1)
+  frame = [Telemetry.register("a"), other.register("a")].map(topic => Sample { topic, value: 1 })
+  expect Telemetry.publish_all(frame) fails :wrong_bus
+  expect next(edit console) == "changes "
+}
