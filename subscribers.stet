@@ -30,10 +30,27 @@ pub data Overflow<T: Plain> {
   picture: [Update<T>],
 }
 
+// Subscribes for as long as `body` runs, and unsubscribes when it returns or fails.
+pub fn with_subscription<T: Plain, R: Owned, E>(
+  bus: port Bus<T>,
+  branches: [Str],
+  alarm_capacity: Size,
+  body: fn(edit Subscriber<T>) -> R fails E,
+) -> R fails Problem | E uses tasks {
+  var subscriber = subscribe(bus, branches, alarm_capacity)
+  outcome = body(edit subscriber) catch failure {
+    subscriber.unsubscribe(bus)
+    fail failure
+  }
+
+  subscriber.unsubscribe(bus)
+  outcome
+}
+
 // Subscribes to some branches, such as "sat1/power", or to "" for everything, and takes the opening
 // picture for the first `receive`. Up to alarm_capacity alarm changes can wait to be read.
 //
-// The bus fills the mailbox until `unsubscribe` is called.
+// The bus fills the mailbox until `unsubscribe` is called, which `with_subscription` does for you.
 pub fn subscribe<T: Plain>(bus: port Bus<T>, branches: [Str], alarm_capacity: Size) -> Subscriber<T>
     fails Problem uses tasks {
   var subscriber = attach(bus, branches, alarm_capacity)

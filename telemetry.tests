@@ -245,3 +245,13 @@ test "a frame that's refused publishes nothing" {
   expect Telemetry.publish_all(frame) fails :wrong_bus
   expect next(edit console) == "changes "
 }
+
+data ScreenBroke {}
+
+test "with_subscription unsubscribes, whether its body returns or fails" {
+  expect with_subscription(Telemetry, [""], 4, (edit console) => next(edit console)) == "opening "
+  expect Telemetry.detach.calls.size == 1
+
+  expect with_subscription(Telemetry, [""], 4, _ => { fail ScreenBroke {} }) fails ScreenBroke {}
+  expect Telemetry.detach.calls.size == 2
+}
