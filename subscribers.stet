@@ -2,6 +2,10 @@
 
 part of telemetry
 
+// The lock isn't fair, so a reader that went straight on to a picture's next step would get it back
+// ahead of waiting publishers. Yielding isn't enough, but the shortest real sleep is.
+const pause_between_steps = 1us
+
 // One reader's end of a subscription.
 pub unique type Subscriber<T: Plain> {
   key: tasks.Notify,
@@ -113,7 +117,7 @@ fn Subscriber.collect(edit self, bus: port Bus<T>) -> Collected {
   loop {
     collected = @collect_once(bus)
     if collected is not :picture_unfinished { return collected }
-    if not tasks.is_canceled() { _ = tasks.yield_now() }
+    if not tasks.is_canceled() { _ = tasks.sleep(pause_between_steps) }
   }
 }
 

@@ -255,3 +255,17 @@ test "with_subscription unsubscribes, whether its body returns or fails" {
   expect with_subscription(Telemetry, [""], 4, _ => { fail ScreenBroke {} }) fails ScreenBroke {}
   expect Telemetry.detach.calls.size == 2
 }
+
+test "publishing goes on during a picture, which has the values from the end of it" {
+  sim.set_max_delay(0ms)
+  with Telemetry = Bus<Int>.new(1000) {
+    for n in 0..1000 { publish("sensor/{n}", 0) }
+    (console, _) = tasks.all(
+      () => subscribe(Telemetry, [""], 4),
+      () => for name in ["sensor/0", "sensor/999"] { publish(name, 1) },
+    )
+
+    expect console.delivery() is :opening(picture)
+      and shown(picture.filter(update => update.value == 1)) == "sensor/0=1 sensor/999=1"
+  }
+}
