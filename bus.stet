@@ -2,6 +2,8 @@
 
 part of telemetry
 
+const batch_size = 128
+
 // Every name needs a TopicId.
 pub type NameCount = Int where 0 <= it <= 1 << 32
 
@@ -20,6 +22,8 @@ pub port type Bus<T: Plain> {
   topic_names: List<Text> = [],
   current: List<Update<T>?> = [],
   last_sequence: Int = 0,
+  // Scratch space for up to batch_size updates, on their way to the mailboxes.
+  batch: List<Update<T>> = [],
   is_closed: Bool = false,
   subscriptions: List<Subscription<T>> = [],
   // How many names are added to a picture before publishers get the lock back.
@@ -49,6 +53,7 @@ pub fn Bus.new(max_names: NameCount) -> Bus<T> uses tasks {
   bus.ids.reserve(max_names)
   bus.topic_names.reserve_exact(max_names)
   bus.current.reserve_exact(max_names)
+  bus.batch.reserve_exact(batch_size)
   bus
 }
 
@@ -78,7 +83,12 @@ pub fn Bus.name_of(self, id: TopicId) -> Text? { copy @topic_names.get(id) }
 
 // Posts a value. It's an alarm change if its level differs from the topic's last one.
 pub fn Bus.publish(edit self, topic: Topic, value: T, level: Level) fails Problem uses tasks {
-  @publish_all([Sample<T> { topic, value, level }])
+  if @is_closed { fail :closed }
+  if topic.bus_key != @key { fail :wrong_bus }
+
+  update = @record(Sample<T> { topic, value, level })
+  for edit subscription in @subscriptions { subscription.mailbox.post(update) }
+  @wake_readers()
 }
 
 // Posts several values in order, such as a frame from a satellite. No delivery has just a part of
@@ -87,11 +97,21 @@ pub fn Bus.publish_all(edit self, samples: [Sample<T>]) fails Problem uses tasks
   if @is_closed { fail :closed }
   if samples.any(sample => sample.topic.bus_key != @key) { fail :wrong_bus }
 
-  for sample in samples { @post(sample) }
+  // Filling one mailbox at a time is much kinder to the cache than visiting them all for each
+  // value.
+  for chunk in samples.chunks(batch_size) {
+    @batch.clear()
+    for sample in chunk { @batch.push(@record(sample)) }
+    for edit subscription in @subscriptions {
+      for update in @batch { subscription.mailbox.post(update) }
+    }
+  }
+
   @wake_readers()
 }
 
-inline fn Bus.post(edit self, sample: Sample<T>) {
+// Makes a sample its topic's current value.
+inline fn Bus.record(edit self, sample: Sample<T>) -> Update<T> {
   @last_sequence += 1
   update = Update<T> {
     topic_id: sample.topic.id,
@@ -102,7 +122,7 @@ inline fn Bus.post(edit self, sample: Sample<T>) {
   }
 
   @current[update.topic_id] = update
-  for edit subscription in @subscriptions { subscription.mailbox.post(update) }
+  update
 }
 
 // Ends publishing. Each subscriber still gets all that it hasn't read.

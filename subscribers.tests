@@ -82,6 +82,7 @@ type Seat = left | right
 type Step =
   | register(Name)
   | publish(Name, Level)
+  | publish_frame(List<(Name, Level)>)
   | attach(Seat, Branch, Branch?, AlarmCapacity)
   | collect_once(Seat)
   | unsubscribe(Seat)
@@ -89,15 +90,22 @@ type Step =
 type Reader { real: Subscriber<Int>, plain: PlainReader }
 type World { log: List<Entry> = [], readers: Map<Seat, Reader> = Map() }
 
+fn World.log_sample(edit self, name: Name, level: Level) -> Sample<Int> {
+  value = @log.size + 1
+  previous_level = @log.last_where(entry => entry.name == name)?.level else :normal
+  @log.push(Entry { name, value, level, previous_level })
+  Sample { topic: Modeled.register(name.spelling), value, level }
+}
+
 fn World.run(edit self, step: Step) {
   match step {
     :register(name) => _ = Modeled.register(name.spelling)
     :publish(name, level) => {
-      value = @log.size + 1
-      previous_level = @log.last_where(entry => entry.name == name)?.level else :normal
-      @log.push(Entry { name, value, level, previous_level })
-      Modeled.publish(Modeled.register(name.spelling), value, level)
+      sample = @log_sample(name, level)
+      Modeled.publish(sample.topic, sample.value, level)
     }
+    :publish_frame(frame) =>
+      Modeled.publish_all(frame.map(((name, level)) => @log_sample(name, level)))
     :attach(seat, first, second, alarm_capacity) => if not @readers.has(seat) {
       branches: List<Branch> = [first, second else first]
       real = attach(Modeled, branches.map(branch => branch.spelling), alarm_capacity)
@@ -129,6 +137,18 @@ fn compare_with_log(steps: [Step]) {
 
 test "every delivery is what the log says it should be" (steps: List<Step>) {
   compare_with_log(steps)
+}
+
+test "a frame that's longer than a batch is delivered whole" {
+  frame = List.filled_by(
+    2 * batch_size + 1,
+    n => (Name.all[n % 5], if n == 200 { Level.warning } else { :normal }),
+  )
+  compare_with_log([
+    :attach(:left, :everything, none, 3),
+    :collect_once(:left),
+    :publish_frame(frame),
+  ])
 }
 
 // Generated lists are mostly too short to overflow a queue in the middle of a picture.

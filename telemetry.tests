@@ -197,6 +197,9 @@ test "closing ends publishing, and each console ends once it has read everything
   publish("heater", 1, :critical)
   Telemetry.close()
   expect publish("heater", 2) fails Problem.closed
+  expect Telemetry.publish_all([
+    Sample { topic: Telemetry.register("heater"), value: 2 },
+  ]) fails :closed
   expect next(edit console, forever) == "changes heater=1"
   expect next(edit console, forever) == "closed" and next(edit console) == "closed"
 
