@@ -11,6 +11,10 @@ pub fn is_branch(text: Str) -> Bool { text.is_empty() or is_name(text) }
 // Returns whether a name is in one of the branches. It looks up the name's ancestors, so it takes
 // no longer for a subscriber that has chosen thousands of branches.
 pub fn is_in_branches(name: Str, branches: Set<Text>) -> Bool {
+  claim result == any branch in branches {
+    branch == "" or name == branch or name.bytes.starts_with(branch.bytes + ['/'])
+  }
+
   if branches.has("") or branches.has(name) { return true }
   for at, byte in name.bytes {
     if byte == separator and branches.has(name[..at]) { return true }

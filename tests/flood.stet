@@ -72,7 +72,7 @@ fn run_publisher(plan: Plan, publisher: Size) {
   for round in 1..=plan.round_count {
     // Consoles subscribe during the first half, and none may be so late that it misses the second.
     while round == plan.round_count / 2 and Tally.open_count() < plan.consoles.size {
-      _ = tasks.sleep(1ms)
+      if tasks.sleep(1ms) is not :woke { return }
     }
 
     is_alarmed = round / plan.alarm_period % 2 == 1
