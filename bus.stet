@@ -13,7 +13,7 @@ pub type Topic { pub readonly id: TopicId, bus_key: tasks.Notify }
 // A value that's ready to be published.
 pub data Sample<T: Plain> { topic: Topic, value: T, level: Level = :normal }
 
-pub port type Bus<T: Plain> {
+pub unique port type Bus<T: Plain> {
   // Nothing waits on this. It's unique, so it tells this bus's topics from another's.
   key: tasks.Notify,
   max_names: NameCount,
