@@ -114,6 +114,8 @@ pub fn Subscriber.unsubscribe(take self, bus: port Bus<T>) fails Problem { _ = b
 // Trades trays with the bus, after taking a picture if one is owed. That has a bounded number of
 // steps, so a task that's canceled meanwhile finishes it.
 fn Subscriber.collect(edit self, bus: port Bus<T>) -> Collected {
+  // In a worker or an isolated call, the runtime copies the tray's contents at every step.
+  @tray.clear()
   loop {
     collected = @collect_once(bus)
     if collected is not :picture_unfinished { return collected }

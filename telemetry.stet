@@ -13,7 +13,7 @@ pub type Level = updates.Level
 pub type TopicId = updates.TopicId
 pub type Update<T: Plain> = updates.Update<T>
 
-// A call that fails with one of these has changed nothing.
+// A call that fails with one of these leaves the bus as it was.
 pub type Problem = invalid_name(Text) | too_many_names(Size) | wrong_bus | closed
 
 Problem is Shown {

@@ -272,3 +272,14 @@ test "publishing goes on during a picture, which has the values from the end of 
       and shown(picture.filter(update => update.value == 1)) == "sensor/0=1 sensor/999=1"
   }
 }
+
+test "a console in an isolated call doesn't carry its last delivery through each step" {
+  publish("heater", 1)
+  tasks.isolated(() => {
+    var console = opened("")
+    publish("heater", 2, :critical)
+    expect next(edit console) == "changes heater=2"
+  })
+
+  expect Telemetry.collect.calls.all(call => call.args.tray.latest.is_empty())
+}
