@@ -36,7 +36,7 @@ pub fn Tray.clear(edit self) {
 // backward: the alarm changes, and then the routine values that came after their topics' last ones.
 pub fn Tray.put_in_order(edit self) {
   claim if not old @alarms.is_empty() {
-    identical(@latest, old @alarms + (old @latest).filter(update => not update.is_alarm_change()))
+    identical(@latest, old @alarms + (old @latest).filter(u => u.level == u.previous_level))
   } else {
     identical(@latest, old @latest)
   }
@@ -78,13 +78,17 @@ pub type Mailbox<T: Plain> {
     }
   }
 
-  // Reading and posting never change what's watched.
+  // Reading and posting never change the room that it has, or what's watched.
   claim every method except [watch] {
-    @places.size == old @places.size
+    @alarm_capacity == old @alarm_capacity
+      and @places.size == old @places.size
       and every id, place in @places { (place == unwatched) == ((old @places)[id] == unwatched) }
   }
 
 pub fn Mailbox.new(max_names: Size, alarm_capacity: Size) -> Mailbox<T> {
+  claim result.alarm_capacity == alarm_capacity and result.places.size == max_names
+  claim result.places.all(place => place == unwatched)
+
   Mailbox {
     tray: Tray.new(max_names, alarm_capacity),
     alarm_capacity,
@@ -97,12 +101,18 @@ pub fn Mailbox.has_unread(self) -> Bool { not @tray.latest.is_empty() }
 pub fn Mailbox.is_watching(self, id: TopicId) -> Bool { @places[id] != unwatched }
 
 pub fn Mailbox.watch(edit self, id: TopicId) {
+  claim identical(@tray, old @tray) and @alarm_capacity == old @alarm_capacity
+  claim @places.size == old @places.size
+  claim every other in 0..@places.size {
+    (@places[other] != unwatched) == (other == id or (old @places)[other] != unwatched)
+  }
+
   if not @is_watching(id) { @places[id] = 0 }
 }
 
 // Takes in an update that has just been published, if its topic is watched.
 pub inline fn Mailbox.post(edit self, update: Update<T>) {
-  spec is_watched = (old self).is_watching(update.topic_id)
+  spec is_watched = (old @places)[update.topic_id] != unwatched
   spec is_owed = is_watched and update.level != update.previous_level
 
   claim if is_watched {
@@ -111,7 +121,7 @@ pub inline fn Mailbox.post(edit self, update: Update<T>) {
     identical(self, old self)
   }
 
-  // An alarm change joins the end of the queue, or else it's counted. Nothing else changes either.
+  // An alarm change joins the end of the queue, or else it's counted. Other updates do neither.
   claim if is_owed and old @tray.alarms.size < @alarm_capacity {
     identical(@tray.alarms, old @tray.alarms + [update]) and @tray.lost_alarms == 0
   } else {
