@@ -174,7 +174,7 @@ internal fn Bus.collect(edit self, key: tasks.Notify, edit tray: Tray<T>) -> Col
     fails Problem {
   edit subscription = @subscriptions[@position_of(key)]
   subscription.is_reader_waiting = false
-  has_ended = @is_closed and not subscription.is_opening and not subscription.mailbox.has_unread()
+  has_ended = @is_closed and not subscription.mailbox.has_unread()
   if subscription.is_opening or subscription.mailbox.tray.lost_alarms > 0 {
     end = min(subscription.pictured_count + @names_per_step, @current.size)
     subscription.extend_picture(@topic_names[..end], @current[..end])

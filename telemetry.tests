@@ -242,6 +242,19 @@ test "a frame's values are published in order, with each of its alarm changes" {
   expect next(edit console) == "changes heater=2 heater=3 wheel=4"
 }
 
+test "a frame wakes a waiting console" {
+  var console = opened("")
+  (delivery, _) = tasks.all(
+    () => next(edit console, forever),
+    () => {
+      _ = tasks.sleep(1s)
+      Telemetry.publish_all([Sample { topic: Telemetry.register("wheel"), value: 1 }])
+    },
+  )
+
+  expect delivery == "changes wheel=1"
+}
+
 test "a frame that's refused publishes nothing" {
   var console = opened(""), other = Bus<Int>.new(1)
   frame = [Telemetry.register("a"), other.register("a")].map(topic => Sample { topic, value: 1 })
@@ -263,6 +276,7 @@ test "publishing goes on during a picture, which has the values from the end of 
   sim.set_max_delay(0ms)
   with Telemetry = Bus<Int>.new(1000) {
     for n in 0..1000 { publish("sensor/{n}", 0) }
+    start = Clock.monotonic()
     (console, _) = tasks.all(
       () => subscribe(Telemetry, [""], 4),
       () => for name in ["sensor/0", "sensor/999"] { publish(name, 1) },
@@ -270,6 +284,9 @@ test "publishing goes on during a picture, which has the values from the end of 
 
     expect console.delivery() is :opening(picture)
       and shown(picture.filter(update => update.value == 1)) == "sensor/0=1 sensor/999=1"
+
+    // The reader really slept between its steps, which a yield wouldn't do.
+    expect Clock.monotonic() > start
   }
 }
 
