@@ -16,3 +16,26 @@
 4. If my alarm queue overflows, I'm told so, and I get a fresh picture that my stream goes on from.
 5. However far behind I fall, my mailbox doesn't grow, and no publisher waits for me to read.
 6. I get only the names in the branches that I chose.
+
+## Other rules
+- A name is one or more parts with `/` between them, compared byte for byte. A name or a branch with
+  an empty part is refused.
+- A branch needn't have any names yet. Those that are added later are delivered too.
+- A name that has never had a value isn't in a picture.
+- A name starts out normal, so a first value that's in alarm is an alarm change. A value that stays
+  at the same alarm level is routine, and may be replaced.
+- An alarm change also replaces the unread routine value before it.
+- In a delivery of changes, the alarm changes come first, in the order they were published. The
+  routine values after them, like a picture's, are in no set order. `sequence` gives the true one.
+- A picture may repeat an update that was already delivered, even an alarm change. It has the same
+  `sequence`.
+- The opening picture is from a moment during the call that subscribes. Alarm changes before that
+  moment show only as the levels in it.
+- A full queue keeps its oldest alarm changes. Those that come after, up to the moment of the fresh
+  picture, are counted and dropped. With a capacity of 0, every alarm change is an overflow.
+- A `receive` that times out delivers no changes. One that has begun a picture finishes it, even
+  past its timeout or a cancel.
+- A closed bus refuses to publish. A late subscriber gets the final picture, and then the end.
+- A topic or a subscriber is refused by any bus but its own.
+- A subscriber that's dropped without unsubscribing, as after a panic, keeps its mailbox for as long
+  as the bus lasts.
