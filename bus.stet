@@ -17,9 +17,8 @@ pub unique port type Bus<T: Plain> {
   // Nothing waits on this. It's unique, so it tells this bus's topics from another's.
   key: tasks.Notify,
   max_names: NameCount,
-  ids: Map<Text, TopicId> = Map(),
-  // These two lists are indexed by TopicId.
-  topic_names: List<Text> = [],
+  directory: Directory,
+  // This is indexed by TopicId.
   current: List<Update<T>?> = [],
   last_sequence: Int = 0,
   // Scratch space for up to batch_size updates, on their way to the mailboxes.
@@ -47,11 +46,9 @@ internal type Collected = traded | picture_unfinished | ended
 
 // Returns a bus for values of type T, with room for max_names different names.
 pub fn Bus.new(max_names: NameCount) -> Bus<T> uses tasks {
-  var bus = Bus<T> { key: tasks.Notify.new(), max_names }
+  var bus = Bus<T> { key: tasks.Notify.new(), max_names, directory: Directory.new(max_names) }
 
   // Growing these later would hold up every publisher while they were moved.
-  bus.ids.reserve(max_names)
-  bus.topic_names.reserve_exact(max_names)
   bus.current.reserve_exact(max_names)
   bus.batch.reserve_exact(batch_size)
   bus
@@ -59,17 +56,15 @@ pub fn Bus.new(max_names: NameCount) -> Bus<T> uses tasks {
 
 // Returns the topic for a name such as "sat1/power/battery", and adds the name if it's new.
 pub fn Bus.register(edit self, name: Str) -> Topic fails Problem {
-  id = @ids.get(name) else @add_name(name)
+  id = @directory.id_of(name) else @add_name(name)
   Topic { id, bus_key: @key }
 }
 
 fn Bus.add_name(edit self, name: Str) -> TopicId {
   if not names.is_name(name) { fail Problem.invalid_name(name) }
-  if @topic_names.size >= @max_names { fail Problem.too_many_names(@max_names) }
+  if @directory.count() >= @max_names { fail Problem.too_many_names(@max_names) }
 
-  id = u32(@topic_names.size)
-  @ids[name] = id
-  @topic_names.push(name)
+  id = @directory.add(name)
   @current.push(none)
   for edit subscription in @subscriptions {
     if names.is_in_branches(name, subscription.branches) { subscription.mailbox.watch(id) }
@@ -79,7 +74,7 @@ fn Bus.add_name(edit self, name: Str) -> TopicId {
 }
 
 // Returns a topic's name. A name never changes, so a console can look each one up once and keep it.
-pub fn Bus.name_of(self, id: TopicId) -> Text? { copy @topic_names.get(id) }
+pub fn Bus.name_of(self, id: TopicId) -> Text? { @directory.name_of(id) }
 
 // Posts a value. It's an alarm change if its level differs from the topic's last one.
 pub fn Bus.publish(edit self, topic: Topic, value: T, level: Level) fails Problem uses tasks {
@@ -177,7 +172,7 @@ internal fn Bus.collect(edit self, key: tasks.Notify, edit tray: Tray<T>) -> Col
   has_ended = @is_closed and not subscription.mailbox.has_unread()
   if subscription.is_opening or subscription.mailbox.tray.lost_alarms > 0 {
     end = min(subscription.pictured_count + @names_per_step, @current.size)
-    subscription.extend_picture(@topic_names[..end], @current[..end])
+    subscription.extend_picture(@directory, @current[..end])
     if end < @current.size { return :picture_unfinished }
     subscription.is_opening = false
     subscription.pictured_count = 0
@@ -188,10 +183,15 @@ internal fn Bus.collect(edit self, key: tasks.Notify, edit tray: Tray<T>) -> Col
 }
 
 // Adds those of these topics that the picture hasn't reached yet.
-fn Subscription.extend_picture(edit self, topic_names: [Text], current: [Update<T>?]) {
+fn Subscription.extend_picture(edit self, directory: Directory, current: [Update<T>?]) {
   for index in @pictured_count..current.size {
     id = u32(index)
-    if @is_opening and names.is_in_branches(topic_names[id], @branches) { @mailbox.watch(id) }
+    if @is_opening
+        and directory.name_of(id) is some(name)
+        and names.is_in_branches(name, @branches) {
+      @mailbox.watch(id)
+    }
+
     if @mailbox.is_watching(id) and current[id] is some(update) { @mailbox.set_latest(update) }
   }
 

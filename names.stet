@@ -1,6 +1,6 @@
 // The hierarchy of names, such as "sat1/power/battery".
 
-const separator = '/'
+pub const separator = '/'
 
 // A name is one or more parts with slashes between them, and no part is empty.
 pub fn is_name(text: Str) -> Bool { text.split(separator).all(part => not part.is_empty()) }

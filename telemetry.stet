@@ -5,6 +5,7 @@ pub module
 part bus, subscribers
 
 import tasks
+import ./directories { Directory }
 import ./mailboxes { Mailbox, Tray }
 import ./names
 import ./updates

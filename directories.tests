@@ -1,0 +1,38 @@
+import random
+
+fn ids_below(directory: Directory, branch: Str) -> List<Int> {
+  var ids = List<Int>()
+  for group in directory.topics_below(branch) { group.each(id => ids.push(id)) }
+  ids
+}
+
+test "a branch may be a name too, and a name that only starts the same isn't below it" {
+  var directory = Directory.new(4)
+  for name in ["sat/power/bus", "sat/powered", "sat/power", "power/sat"] { _ = directory.add(name) }
+  expect directory.id_of("sat/power") == 2 and ids_below(directory, "sat/power") == [0]
+  expect directory.id_of(each("", "sat", "power", "sat/", "/sat/power", "sat//power")) is none
+  expect ids_below(directory, "") == [0, 1, 2, 3] and ids_below(directory, "sat/powered") == []
+}
+
+fn random_name(edit rng: random.Rng) -> Text {
+  List.filled_by(1 + rng.below(5), _ => ["a", "ab", "b", "é"][rng.below(4)]).join("/")
+}
+
+test "it answers as a plain list of names does" (seed: u64) {
+  var rng = random.new(seed), directory = Directory.new(200), plain = List<Text>()
+  for _ in 0..200 {
+    name = random_name(edit rng)
+    expect directory.id_of(name) == plain.find(name).map(at => u32(at))
+    if not plain.has(name) {
+      expect directory.add(name) == plain.size
+      plain.push(name)
+    }
+  }
+
+  for id in 0..=plain.size { expect directory.name_of(u32(id)) == copy plain.get(id) }
+  for _ in 0..10 {
+    branch = random_name(edit rng)
+    expect ids_below(directory, branch)
+      == List.filled_by(plain.size, id => id).filter(id => plain[id].starts_with("{branch}/"))
+  }
+}
