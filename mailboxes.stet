@@ -1,11 +1,22 @@
 // What one subscriber hasn't read yet.
 //
-// Publishers fill a tray. The reader doesn't copy from it, but trades an empty tray for it, so
-// reading holds publishers up for the same few nanoseconds however much there is to read.
+// A mailbox queues alarm changes, but only marks which topics have an unread value. The values
+// themselves stay in the bus's table, where each replaces the one before it.
+//
+// Reading begins with a *cut*, which fixes the instant that the delivery is of. The values that
+// were unread then are *owed*. The reader copies them in steps, and publishers run in between. One
+// that's about to replace an owed value copies it first.
 
-import ./updates { TopicId, Update }
+import ./groups { Group }
+import ./tables { Table }
+import ./updates { Update }
 
-const unwatched = -1
+// Once more of a page's topics than this are unread, they're all marked, so that the rest of a
+// frame is quiet. The reader tells which of them really changed by their sequences.
+const most_marked_singly = 2
+
+// Reaching a page costs about as much as copying this many of its values.
+const page_cost = 8
 
 pub type Tray<T: Plain> {
   // Alarm changes, oldest first.
@@ -13,16 +24,13 @@ pub type Tray<T: Plain> {
   // The number of alarm changes that came when there was no room left for them.
   pub readonly lost_alarms: Int = 0,
   // The latest update of each topic that has had one, even if that's an alarm change.
-  pub readonly latest: List<Update<T>>,
+  pub readonly latest: List<Update<T>> = [],
 }
 
-// Returns an empty tray, with all the memory that it will ever need.
-pub fn Tray.new(max_names: Size, alarm_capacity: Size) -> Tray<T> {
-  var tray = Tray<T> { alarms: [], latest: [] }
+// Returns an empty tray. It gets room for values at its first cut.
+pub fn Tray.new(alarm_capacity: Size) -> Tray<T> {
+  var tray = Tray<T> { alarms: [] }
   tray.alarms.reserve_exact(alarm_capacity)
-
-  // `put_in_order` puts the alarms there too.
-  tray.latest.reserve_exact(max_names + alarm_capacity)
   tray
 }
 
@@ -49,131 +57,144 @@ pub fn Tray.put_in_order(edit self) {
   @latest[..@alarms.size].copy_from(@alarms)
 }
 
+// The topics that a mailbox watches in one page, and which of them are unread or owed. Those that
+// aren't unread are always armed.
+pub data Watch { page: u32, members: u64 = 0, unread: u64 = 0, owed: u64 = 0 }
+
 pub type Mailbox<T: Plain> {
-  pub readonly tray: Tray<T>,
   pub readonly alarm_capacity: Size,
-  // For each topic, either `unwatched` or the place where its latest update was put. Places are
-  // numbered on from one tray to the next, and this tray's begin at first_place. So a trade makes
-  // them all out of date by raising one number, and doesn't have to visit them.
-  places: List<Int>,
-  first_place: Int = 1,
+  pub readonly alarms: List<Update<T>>,
+  pub readonly lost_alarms: Int = 0,
+  pub readonly watches: List<Watch> = [],
+  watched_count: Size = 0,
+  // The positions of the watches that have something unread.
+  unread_watches: List<u32> = [],
+  // The table's last sequence at the last cut, or none before the first.
+  pub readonly cut_sequence: Int? = none,
+  // From a cut until it's handed over, this holds the reader's tray.
+  pub readonly is_cut: Bool = false,
+  tray: Tray<T> = Tray { alarms: [] },
+  // The positions of the watches that were owed at the cut, and how many the reader has been to.
+  owed_watches: List<u32> = [],
+  visited_count: Size = 0,
+  // Values up to this sequence were in earlier deliveries. It's 0 for a picture.
+  delivered_sequence: Int = 0,
 }
-  // However much is posted, it holds no more than it was made with room for.
-  claim @tray.alarms.size <= @alarm_capacity and @tray.latest.size <= @places.size
+  // However much is posted, the queue holds no more than it was made with room for.
+  tested claim @alarms.size <= @alarm_capacity
 
   // No alarm change is lost while there's room for it.
-  claim @tray.lost_alarms >= 0
-  claim @tray.lost_alarms == 0 or @tray.alarms.size == @alarm_capacity
+  tested claim @lost_alarms >= 0
+  tested claim @lost_alarms == 0 or @alarms.size == @alarm_capacity
 
-  // The places from first_place on are exactly those of the tray's updates. So the tray has no
-  // topic twice, and none that isn't watched.
-  claim @first_place >= 1
-  claim every at, update in @tray.latest {
-    update.topic_id < @places.size and @places[update.topic_id] == @first_place + at
-  }
+pub fn Mailbox.new(alarm_capacity: Size) -> Mailbox<T> {
+  tested claim result.alarm_capacity == alarm_capacity and result.watches.is_empty()
 
-  claim every id, place in @places {
-    if place >= @first_place {
-      place - @first_place < @tray.latest.size and @tray.latest[place - @first_place].topic_id == id
-    }
-  }
-
-  // Reading and posting never change the room that it has, or what's watched.
-  claim every method except [watch] {
-    @alarm_capacity == old @alarm_capacity
-      and @places.size == old @places.size
-      and every id, place in @places { (place == unwatched) == ((old @places)[id] == unwatched) }
-  }
-
-pub fn Mailbox.new(max_names: Size, alarm_capacity: Size) -> Mailbox<T> {
-  claim result.alarm_capacity == alarm_capacity and result.places.size == max_names
-  claim result.places.all(place => place == unwatched)
-
-  Mailbox {
-    tray: Tray.new(max_names, alarm_capacity),
-    alarm_capacity,
-    places: List.filled(max_names, unwatched),
-  }
+  var mailbox = Mailbox<T> { alarm_capacity, alarms: [] }
+  mailbox.alarms.reserve_exact(alarm_capacity)
+  mailbox
 }
 
-pub fn Mailbox.has_unread(self) -> Bool { not @tray.latest.is_empty() }
+pub fn Mailbox.has_unread(self) -> Bool { not @unread_watches.is_empty() }
 
-pub fn Mailbox.is_watching(self, id: TopicId) -> Bool { @places[id] != unwatched }
-
-pub fn Mailbox.watch(edit self, id: TopicId) {
-  claim identical(@tray, old @tray) and @alarm_capacity == old @alarm_capacity
-  claim @places.size == old @places.size
-  claim every other in 0..@places.size {
-    (@places[other] != unwatched) == (other == id or (old @places)[other] != unwatched)
-  }
-
-  if not @is_watching(id) { @places[id] = 0 }
+// Adds an empty watch for a page that has none yet, and returns its position.
+pub fn Mailbox.add_watch(edit self, page: u32) -> u32 {
+  @watches.push(Watch { page })
+  @unread_watches.reserve(@watches.size - @unread_watches.size)
+  @owed_watches.reserve(@watches.size - @owed_watches.size)
+  u32(@watches.size - 1)
 }
 
-// Takes in an update that has just been published, if its topic is watched.
-pub inline fn Mailbox.post(edit self, update: Update<T>) {
-  spec is_watched = (old @places)[update.topic_id] != unwatched
-  spec is_owed = is_watched and update.level != update.previous_level
+pub fn Mailbox.watch(edit self, at: u32, members: u64, edit values: Table<T>) {
+  edit watch = @watches[at]
+  added = members & ~watch.members
+  watch.members |= added
+  @watched_count += added.count_ones()
+  values.arm(Group { page: watch.page, members: added })
+}
 
-  claim if is_watched {
-    is_replaced(old @tray.latest, @tray.latest, update)
-  } else {
-    identical(self, old self)
-  }
+// Takes in an update of a topic in this watch's page, just before it's stored in the table. Any
+// topic that's armed or has an alarm change must come here.
+pub fn Mailbox.post(edit self, at: u32, update: Update<T>, values: Table<T>) {
+  topic = Group.of(update.topic_id).members
+  edit watch = @watches[at]
+  if watch.members & topic == 0 { return }
 
-  // An alarm change joins the end of the queue, or else it's counted. Other updates do neither.
-  claim if is_owed and old @tray.alarms.size < @alarm_capacity {
-    identical(@tray.alarms, old @tray.alarms + [update]) and @tray.lost_alarms == 0
-  } else {
-    identical(@tray.alarms, old @tray.alarms)
-      and @tray.lost_alarms == old @tray.lost_alarms + Int(is_owed)
-  }
+  watch.copy_owed(values, @delivered_sequence, edit @tray.latest)
+  if watch.unread == 0 { @unread_watches.push(at) }
+  watch.unread |= topic
+  if watch.unread.count_ones() > most_marked_singly { watch.unread = watch.members }
 
-  if not @is_watching(update.topic_id) { return }
-  @set_latest(update)
   if not update.is_alarm_change() { return }
-  if @tray.alarms.size < @alarm_capacity {
-    @tray.alarms.push(update)
-  } else {
-    @tray.lost_alarms += 1
-  }
+  if @alarms.size < @alarm_capacity { @alarms.push(update) } else { @lost_alarms += 1 }
 }
 
-// Makes this the latest update of a watched topic, in place of any that's unread.
-pub inline fn Mailbox.set_latest(edit self, update: Update<T>) {
-  require @is_watching(update.topic_id)
-
-  claim is_replaced(old @tray.latest, @tray.latest, update)
-
-  edit place = @places[update.topic_id]
-  if place >= @first_place {
-    @tray.latest[place - @first_place] = update
-  } else {
-    place = @first_place + @tray.latest.size
-    @tray.latest.push(update)
-    proof pigeonhole_in_range(@tray.latest, unread => Int(unread.topic_id), 0, @places.size)
-  }
+fn Watch.copy_owed<T: Plain>(
+  edit self,
+  values: Table<T>,
+  delivered_sequence: Int,
+  edit latest: List<Update<T>>,
+) {
+  if @owed == 0 { return }
+  values.copy_newer(Group { page: @page, members: @owed }, delivered_sequence, edit latest)
+  @owed = 0
 }
 
-// Gives the reader all that's unread, and keeps the reader's old tray to fill next.
-pub fn Mailbox.trade(edit self, edit tray: Tray<T>) {
-  claim identical(tray, old @tray)
-  claim @tray.latest.is_empty() and @tray.alarms.is_empty() and @tray.lost_alarms == 0
+// Begins a delivery of all that's unread now, and borrows the reader's tray to put it in. The first
+// delivery is a picture, and so is one that lost alarm changes.
+pub fn Mailbox.cut(edit self, edit tray: Tray<T>, edit values: Table<T>) {
+  require not @is_cut
 
   tray.clear()
-  @first_place += @tray.latest.size
   swap(edit @tray, edit tray)
+  swap(edit @tray.alarms, edit @alarms)
+  swap(edit @tray.lost_alarms, edit @lost_alarms)
+
+  // This allocates only if more names are watched than before. `put_in_order` adds the alarms.
+  @tray.latest.reserve(@watched_count + @alarm_capacity)
+
+  @owed_watches.clear()
+  if @cut_sequence is some(sequence) and @tray.lost_alarms == 0 {
+    @delivered_sequence = sequence
+    swap(edit @owed_watches, edit @unread_watches)
+  } else {
+    @delivered_sequence = 0
+    @unread_watches.clear()
+    for at, edit watch in @watches {
+      watch.unread = watch.members
+      @owed_watches.push(u32(at))
+    }
+  }
+
+  for at in @owed_watches {
+    edit watch = @watches[at]
+    watch.owed = replace(edit watch.unread, 0)
+    values.arm(Group { page: watch.page, members: watch.owed })
+  }
+
+  @cut_sequence = values.last_sequence
+  @visited_count = 0
+  @is_cut = true
 }
 
-// Whether `after` has this update as its topic's only one, and every other topic's as it was.
-spec fn is_replaced<T: Plain>(before: [Update<T>], after: [Update<T>], update: Update<T>) -> Bool {
-  after.size >= before.size
-    and (any kept in after { identical(kept, update) })
-    and every at, kept in after {
-      if at >= before.size or before[at].topic_id == update.topic_id {
-        identical(kept, update)
-      } else {
-        identical(kept, before[at])
-      }
-    }
+// Copies owed values until about `budget` have been, and returns whether that was all of them.
+pub fn Mailbox.gather(edit self, values: Table<T>, budget: Int) -> Bool {
+  var spent = 0
+  while @visited_count < @owed_watches.size {
+    if spent >= budget { return false }
+    edit watch = @watches[@owed_watches[@visited_count]]
+    spent += if watch.owed == 0 { 1 } else { page_cost + watch.owed.count_ones() }
+    watch.copy_owed(values, @delivered_sequence, edit @tray.latest)
+    @visited_count += 1
+  }
+
+  true
+}
+
+// Gives the reader its tray back, once everything has been gathered.
+pub fn Mailbox.hand_over(edit self, edit tray: Tray<T>) {
+  tested claim identical(tray, old @tray)
+
+  swap(edit @tray, edit tray)
+  @is_cut = false
 }

@@ -1,70 +1,120 @@
 import sim
+import ./groups { page_size }
+import ./updates { Level, TopicId }
 
-const name_count = 3
+// A mailbox with the table that it reads from, and its reader's tray.
+type Rig { mailbox: Mailbox<Int>, values: Table<Int>, tray: Tray<Int> }
 
-fn routine(topic_id: TopicId, sequence: Int) -> Update<Int> {
-  Update { topic_id, sequence, value: 0, level: :normal, previous_level: :normal }
+// Returns a rig that watches these members of each page, and has read its opening picture.
+fn Rig.new(alarm_capacity: Size, page_count: Size = 1, members: u64 = 0b011) -> Rig {
+  var rig = Rig {
+    mailbox: Mailbox.new(alarm_capacity),
+    values: Table.new(page_count * page_size),
+    tray: Tray.new(alarm_capacity),
+  }
+
+  for page in 0..page_count {
+    rig.values.add_page()
+    rig.mailbox.watch(rig.mailbox.add_watch(u32(page)), members, edit rig.values)
+  }
+
+  rig.collect()
+  rig
 }
 
-fn alarm(topic_id: TopicId, sequence: Int) -> Update<Int> {
-  Update { topic_id, sequence, value: 0, level: :critical, previous_level: :normal }
+fn Rig.post(edit self, id: TopicId, level: Level = :normal) {
+  update = @values.next_update(id, 0, level)
+  @mailbox.post(id / page_size, update, @values)
+  @values.store(update)
 }
 
-// Returns a mailbox that watches topics 0 and 1, but not 2.
-fn mailbox_with(alarm_capacity: Size, posted: [Update<Int>]) -> Mailbox<Int> {
-  var mailbox = Mailbox<Int>.new(name_count, alarm_capacity)
-  mailbox.watch(0)
-  mailbox.watch(1)
-  for update in posted { mailbox.post(update) }
-  mailbox
+fn Rig.collect(edit self) {
+  if not @mailbox.is_cut { @mailbox.cut(edit @tray, edit @values) }
+  while not @mailbox.gather(@values, 1) {}
+  @mailbox.hand_over(edit @tray)
 }
 
-fn read_stream(edit mailbox: Mailbox<Int>) -> List<Int> {
-  var tray = Tray<Int>.new(name_count, mailbox.alarm_capacity)
-  mailbox.trade(edit tray)
-  tray.put_in_order()
-  tray.latest.map(update => update.sequence)
+fn Rig.read_stream(edit self) -> List<Int> {
+  @collect()
+  @tray.put_in_order()
+  sequences(@tray.latest)
 }
+
+fn sequences(updates: [Update<Int>]) -> List<Int> { updates.map(update => update.sequence) }
 
 test "an unread routine value is replaced by its successor" {
-  var mailbox = mailbox_with(4, [routine(0, 1), routine(1, 2), routine(0, 3)])
-  expect read_stream(edit mailbox) == [3, 2]
-  expect read_stream(edit mailbox) == []
+  var rig = Rig.new(4)
+  for id in [0, 1, 0] { rig.post(u32(id)) }
+  expect rig.read_stream() == [3, 2]
+  expect rig.read_stream() == []
 
-  mailbox.post(routine(1, 4))
-  expect read_stream(edit mailbox) == [4]
+  rig.post(1)
+  expect rig.read_stream() == [4]
 }
 
 test "alarm changes all come, in order, and ahead of the routine values that followed them" {
-  posted = [routine(0, 1), routine(1, 2), alarm(1, 3), alarm(0, 4), alarm(1, 5), routine(0, 6)]
-  var mailbox = mailbox_with(4, posted)
-  expect read_stream(edit mailbox) == [3, 4, 5, 6]
+  var rig = Rig.new(4)
+  rig.post(0)
+  rig.post(1)
+  rig.post(1, :critical)
+  rig.post(0, :critical)
+  rig.post(1)
+  rig.post(0, :critical)
+  expect rig.read_stream() == [3, 4, 5, 6]
 }
 
 test "a topic that isn't watched takes no room" {
-  var mailbox = mailbox_with(0, [routine(2, 1), alarm(2, 2)])
-  expect mailbox.tray.lost_alarms == 0
-  expect read_stream(edit mailbox) == []
+  var rig = Rig.new(0)
+  rig.post(2)
+  rig.post(2, :critical)
+  expect rig.mailbox.lost_alarms == 0 and not rig.mailbox.has_unread()
+  expect rig.read_stream() == []
 }
 
 test "a full queue keeps its oldest alarm changes, and counts the rest" {
-  mailbox = mailbox_with(2, [alarm(0, 1), alarm(0, 2), alarm(0, 3), alarm(1, 4)])
-  expect mailbox.tray.alarms == [alarm(0, 1), alarm(0, 2)]
-  expect mailbox.tray.lost_alarms == 2
-  expect mailbox.tray.latest == [alarm(0, 3), alarm(1, 4)]
+  var rig = Rig.new(2)
+  for level in [Level.critical, :normal, :critical] { rig.post(0, level) }
+  rig.post(1, :critical)
+  rig.collect()
+  expect sequences(rig.tray.alarms) == [1, 2]
+  expect rig.tray.lost_alarms == 2
+  expect sequences(rig.tray.latest) == [3, 4]
 }
 
-test "a new mailbox never needs more memory, even when it's as full as it can be" {
-  var mailbox = Mailbox<Int>.new(100, 50), tray = Tray<Int>.new(100, 50)
-  allocated = sim.bytes_allocated(() => {
-    for id in 0..100 { mailbox.watch(u32(id)) }
-    for _ in 0..3 {
-      for n in 0..50 { mailbox.post(alarm(0, n)) }
-      for n in 0..1000 { mailbox.post(routine(u32(n % 100), n)) }
-      mailbox.trade(edit tray)
-      tray.put_in_order()
-    }
-  })
+test "when a whole page is marked, only the values that changed are delivered" {
+  var rig = Rig.new(0, members: 0b11111)
+  for id in 0..5 { rig.post(u32(id)) }
+  expect rig.read_stream() == [1, 2, 3, 4, 5]
 
-  expect allocated == 0 and tray.latest.size == 150
+  for id in 1..4 { rig.post(u32(id)) }
+  expect rig.mailbox.watches[0].unread == 0b11111
+  expect rig.read_stream() == [6, 7, 8]
+}
+
+test "what's posted after a cut is left for the next delivery" {
+  var rig = Rig.new(4)
+  rig.post(0)
+  rig.post(1)
+  rig.mailbox.cut(edit rig.tray, edit rig.values)
+  rig.post(1, :critical)
+  rig.post(0)
+  expect rig.read_stream() == [1, 2]
+  expect rig.read_stream() == [3, 4]
+}
+
+test "once it's open, a mailbox never needs more memory, even when it's as full as it can be" {
+  var rig = Rig.new(50, page_count: 2, members: u64.max_value())
+  allocated = sim.bytes_allocated(
+    () => for _ in 0..3 {
+      for n in 0..50 {
+        rig.post(0, if n % 2 == 0 { :critical } else { :normal })
+      }
+
+      for n in 0..1000 { rig.post(u32(n % 128)) }
+      rig.collect()
+      rig.tray.put_in_order()
+    }
+  )
+
+  expect allocated == 0 and rig.tray.latest.size == 178
 }

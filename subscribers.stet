@@ -2,16 +2,16 @@
 
 part of telemetry
 
-// The lock isn't fair, so a reader that went straight on to a picture's next step would get it back
-// ahead of waiting publishers. Yielding isn't enough, but the shortest real sleep is.
+// The lock isn't fair, so a reader that went straight on to a delivery's next step would get it
+// back ahead of waiting publishers. Yielding isn't enough, but the shortest real sleep is.
 const pause_between_steps = 1us
 
 // One reader's end of a subscription.
 pub unique type Subscriber<T: Plain> {
-  key: tasks.Notify,
+  ticket: Ticket,
   // What was last collected, which deliveries borrow from.
   tray: Tray<T>,
-  trade_count: Int = 0,
+  delivery_count: Int = 0,
   has_received: Bool = false,
 }
 
@@ -67,16 +67,10 @@ fn attach<T: Plain>(bus: port Bus<T>, branches: [Str], alarm_capacity: Size) -> 
     if not names.is_branch(branch) { fail Problem.invalid_name(branch) }
   }
 
-  // All of the memory is allocated here, where publishers don't have to wait for it.
-  key = tasks.Notify.new()
-  max_names = bus.name_limit()
-  bus.attach(Subscription {
-    key,
-    branches: Set.of(branches.map(branch => Text(branch))),
-    mailbox: Mailbox.new(max_names, alarm_capacity),
-  })
-
-  Subscriber { key, tray: Tray.new(max_names, alarm_capacity) }
+  Subscriber {
+    ticket: bus.attach(Subscription.new(branches, alarm_capacity)),
+    tray: Tray.new(alarm_capacity),
+  }
 }
 
 // Waits until there's something to read, and makes all of it the subscriber's `delivery`. If the
@@ -90,7 +84,7 @@ pub fn Subscriber.receive(edit self, bus: port Bus<T>, timeout: Duration = forev
   if not replace(edit @has_received, true) { return true }
 
   if timeout > 0s {
-    _ = @key.wait_until(timeout, () => bus.is_ready_or_wake(@key))
+    _ = @ticket.key.wait_until(timeout, () => bus.is_ready_or_wake(@ticket))
   }
 
   if tasks.cancel_reason() is some(reason) { fail reason }
@@ -100,7 +94,7 @@ pub fn Subscriber.receive(edit self, bus: port Bus<T>, timeout: Duration = forev
 // Returns what the last `receive` got.
 pub fn Subscriber.delivery(self) -> Delivery<T> {
   // Any alarm changes in the first tray came before the opening picture, so they aren't owed.
-  if @trade_count == 1 { return :opening(@tray.latest) }
+  if @delivery_count == 1 { return :opening(@tray.latest) }
   if @tray.lost_alarms == 0 { return :changes(@tray.latest) }
   :overflowed(Overflow {
     alarms: @tray.alarms,
@@ -109,25 +103,25 @@ pub fn Subscriber.delivery(self) -> Delivery<T> {
   })
 }
 
-pub fn Subscriber.unsubscribe(take self, bus: port Bus<T>) fails Problem { _ = bus.detach(@key) }
+pub fn Subscriber.unsubscribe(take self, bus: port Bus<T>) fails Problem { _ = bus.detach(@ticket) }
 
-// Trades trays with the bus, after taking a picture if one is owed. That has a bounded number of
-// steps, so a task that's canceled meanwhile finishes it.
+// Fills the tray with the next delivery. That has a bounded number of steps, so a task that's
+// canceled meanwhile finishes it.
 fn Subscriber.collect(edit self, bus: port Bus<T>) -> Collected {
   // In a worker or an isolated call, the runtime copies the tray's contents at every step.
   @tray.clear()
   loop {
     collected = @collect_once(bus)
-    if collected is not :picture_unfinished { return collected }
+    if collected is not :unfinished { return collected }
     if not tasks.is_canceled() { _ = tasks.sleep(pause_between_steps) }
   }
 }
 
 fn Subscriber.collect_once(edit self, bus: port Bus<T>) -> Collected {
-  collected = bus.collect(@key, edit @tray)
-  if collected is not :picture_unfinished {
-    @trade_count += 1
-    if @trade_count > 1 and @tray.lost_alarms == 0 { @tray.put_in_order() }
+  collected = bus.collect(@ticket, edit @tray)
+  if collected is not :unfinished {
+    @delivery_count += 1
+    if @delivery_count > 1 and @tray.lost_alarms == 0 { @tray.put_in_order() }
   }
 
   collected

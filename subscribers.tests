@@ -21,116 +21,164 @@ table Branch | spelling: Str     | members: [Name] {
   ground     | "ground"          | [:ground]
 }
 
+// Number 0 is the name itself, and the others are below it. They're enough to fill several pages.
+data Sensor { name: Name, number: u8 = 0 }
+
+fn Sensor.spelling(self) -> Text {
+  if @number == 0 { @name.spelling } else { "{@name.spelling}/{@number}" }
+}
+
 // An entry's value and sequence are both its position in the log, counting from 1.
-data Entry { name: Name, value: Int, level: Level, previous_level: Level }
+data Entry { sensor: Sensor, value: Int, level: Level, previous_level: Level }
 
 type Seen = opening(List<Entry>) | changes(List<Entry>) | overflowed(List<Entry>, Int, List<Entry>)
 type PlainReader { branches: List<Branch>, alarm_capacity: Size, read_count: Size? = none }
 
 fn latest_of_each(entries: [Entry]) -> List<Entry> {
-  entries.filter(entry => not entries.any(e => e.name == entry.name and e.value > entry.value))
+  Map.of(entries, entry => (entry.sensor, entry)).values().sorted_by(entry => entry.value)
 }
 
 fn PlainReader.watched(self, entries: [Entry]) -> List<Entry> {
-  entries.filter(entry => @branches.any(branch => branch.members.has(entry.name)))
+  entries.filter(entry => @branches.any(branch => branch.members.has(entry.sensor.name)))
 }
 
-fn PlainReader.receive(edit self, log: [Entry]) -> Seen {
-  picture = latest_of_each(@watched(log))
-  read_count = replace(edit @read_count, log.size) else return :opening(picture)
+// Returns the delivery for the instant when the log was this long.
+fn PlainReader.delivery(self, log: [Entry]) -> Seen {
+  read_count = @read_count else return :opening(latest_of_each(@watched(log)))
   unread = @watched(log[read_count..])
   alarms = unread.filter(entry => entry.level != entry.previous_level)
   if alarms.size > @alarm_capacity {
+    picture = latest_of_each(@watched(log))
     return :overflowed(copy alarms[..@alarm_capacity], alarms.size - @alarm_capacity, picture)
   }
 
-  :changes(alarms + latest_of_each(unread).filter(entry => not alarms.has(entry)))
+  :changes(alarms + latest_of_each(unread).filter(entry => entry.level == entry.previous_level))
 }
 
-fn as_entries(received: [Update<Int>]) -> List<Entry> {
+fn World.as_entries(self, received: [Update<Int>]) -> List<Entry> {
   received.map(update => {
     expect update.sequence == update.value
-    spelling = Modeled.name_of(update.topic_id)
-    name = Name.all.first_where(name => spelling == name.spelling) else panic("an unknown name")
-    Entry { name, value: update.value, level: update.level, previous_level: update.previous_level }
+    Entry {
+      sensor: @sensors[update.topic_id],
+      value: update.value,
+      level: update.level,
+      previous_level: update.previous_level,
+    }
   })
 }
 
 // Names come in no set order in a picture, or after the alarm changes, so those parts are sorted.
-fn as_seen(delivery: Delivery<Int>) -> Seen {
+fn World.as_seen(self, delivery: Delivery<Int>) -> Seen {
   match delivery {
-    :opening(picture) => :opening(in_log_order(picture))
+    :opening(picture) => :opening(@in_log_order(picture))
     :changes(changes) => {
       alarm_count = changes.count(update => update.level != update.previous_level)
-      :changes(as_entries(changes[..alarm_count]) + in_log_order(changes[alarm_count..]))
+      :changes(@as_entries(changes[..alarm_count]) + @in_log_order(changes[alarm_count..]))
     }
     :overflowed(Overflow { alarms, lost_alarms, picture }) => {
-      :overflowed(as_entries(alarms), lost_alarms, in_log_order(picture))
+      :overflowed(@as_entries(alarms), lost_alarms, @in_log_order(picture))
     }
   }
 }
 
-fn in_log_order(received: [Update<Int>]) -> List<Entry> {
-  as_entries(received).sorted_by(entry => entry.value)
+fn World.in_log_order(self, received: [Update<Int>]) -> List<Entry> {
+  @as_entries(received).sorted_by(entry => entry.value)
 }
 
 type AlarmCapacity = Int where 0 <= it <= 3
+type RunSize = Int where 1 <= it <= 40
 type Seat = left | right
 
 // `collect_once` locks the bus once for a reader, so other steps can come in the middle of a
-// picture.
+// delivery.
 type Step =
   | register(Name)
   | publish(Name, Level)
   | publish_frame(List<(Name, Level)>)
+  // Publishes a frame with the next few numbers of a name.
+  | publish_run(Sensor, RunSize, Level)
   | attach(Seat, Branch, Branch?, AlarmCapacity)
   | collect_once(Seat)
   | unsubscribe(Seat)
 
-type Reader { real: Subscriber<Int>, plain: PlainReader }
-type World { log: List<Entry> = [], readers: Map<Seat, Reader> = Map() }
+type Reader {
+  real: Subscriber<Int>,
+  plain: PlainReader,
+  // The log's size at each step of the delivery that's under way.
+  step_instants: List<Size> = [],
+}
 
-fn World.log_sample(edit self, name: Name, level: Level) -> Sample<Int> {
+type World {
+  log: List<Entry> = [],
+  levels: Map<Sensor, Level> = Map(),
+  sensors: Map<TopicId, Sensor> = Map(),
+  readers: Map<Seat, Reader> = Map(),
+}
+
+fn World.log_sample(edit self, sensor: Sensor, level: Level) -> Sample<Int> {
   value = @log.size + 1
-  previous_level = @log.last_where(entry => entry.name == name)?.level else :normal
-  @log.push(Entry { name, value, level, previous_level })
-  Sample { topic: Modeled.register(name.spelling), value, level }
+  @log.push(Entry { sensor, value, level, previous_level: @levels.put(sensor, level) else :normal })
+  topic = Modeled.register(sensor.spelling())
+  if @sensors.put(topic.id, sensor) is none {
+    expect Modeled.name_of(topic.id) == sensor.spelling()
+  }
+
+  Sample { topic, value, level }
 }
 
 fn World.run(edit self, step: Step) {
   match step {
     :register(name) => _ = Modeled.register(name.spelling)
     :publish(name, level) => {
-      sample = @log_sample(name, level)
+      sample = @log_sample(Sensor { name }, level)
       Modeled.publish(sample.topic, sample.value, level)
     }
     :publish_frame(frame) =>
-      Modeled.publish_all(frame.map(((name, level)) => @log_sample(name, level)))
+      Modeled.publish_all(frame.map(((name, level)) => @log_sample(Sensor { name }, level)))
+    :publish_run(first, size, level) => Modeled.publish_all(List.filled_by(size, n => {
+      sensor = Sensor { ..first, number: first.number +% u8(n) }
+      @log_sample(sensor, if n == 0 { level } else { @levels.get(sensor) else :normal })
+    }))
     :attach(seat, first, second, alarm_capacity) => if not @readers.has(seat) {
       branches: List<Branch> = [first, second else first]
       real = attach(Modeled, branches.map(branch => branch.spelling), alarm_capacity)
       @readers[seat] = Reader { real, plain: PlainReader { branches, alarm_capacity } }
     }
-    :collect_once(seat) => if edit @readers.get(seat) is some(reader) {
-      if reader.real.collect_once(Modeled) is :traded {
-        expect as_seen(reader.real.delivery()) == reader.plain.receive(@log)
-      }
-    }
+    :collect_once(seat) => if @readers.has(seat) { @collect_once(seat) }
     :unsubscribe(seat) => if @readers.swap_remove(seat) is some(reader) {
       (take reader.real).unsubscribe(Modeled)
     }
   }
 }
 
-fn compare_with_log(steps: [Step]) {
-  var bus = Bus<Int>.new(Name.all.size), world = World {}
-  bus.names_per_step = 2
+// An opening picture may be of the instant of any of its steps. Every other delivery is of its
+// first.
+fn World.collect_once(edit self, seat: Seat) {
+  @readers[seat].step_instants.push(@log.size)
+  if @readers[seat].real.collect_once(Modeled) is :unfinished { return }
+
+  seen = @as_seen(@readers[seat].real.delivery())
+  edit reader = @readers[seat]
+  var instants = reader.step_instants.take()
+  if reader.plain.read_count is not none { instants.truncate(1) }
+  instant =
+    instants.first_where(size => seen == reader.plain.delivery(@log[..size])) else instants[0]
+  expect seen == reader.plain.delivery(@log[..instant])
+  reader.plain.read_count = instant
+}
+
+fn compare_with_log(steps: [Step], names_per_step: Int = 2) {
+  var bus = Bus<Int>.new(256 * Name.all.size), world = World {}
+  bus.names_per_step = names_per_step
   with Modeled = bus {
     for step in steps { world.run(step) }
 
-    // This is enough to finish a picture that's under way, and to read on after it.
-    for _ in 0..Name.all.size {
-      for seat in Seat.all { world.run(:collect_once(seat)) }
+    // Each reader finishes a delivery that's under way, and reads on after it.
+    for seat in world.readers.keys() {
+      for _ in 0..2 {
+        world.collect_once(seat)
+        while not world.readers[seat].step_instants.is_empty() { world.collect_once(seat) }
+      }
     }
   }
 }
@@ -139,22 +187,31 @@ test "every delivery is what the log says it should be" (steps: List<Step>) {
   compare_with_log(steps)
 }
 
-test "a frame that's longer than a batch is delivered whole" {
-  frame = List.filled_by(
-    2 * batch_size + 1,
-    n => (Name.all[n % 5], if n == 200 { Level.warning } else { :normal }),
+test "a long frame is delivered whole" {
+  frame =
+    List.filled_by(257, n => (Name.all[n % 5], if n == 200 { Level.warning } else { :normal }))
+  compare_with_log(
+    [:attach(:left, :everything, none, 3), :collect_once(:left), :publish_frame(frame)],
+    names_per_step: 100,
   )
-  compare_with_log([
-    :attach(:left, :everything, none, 3),
-    :collect_once(:left),
-    :publish_frame(frame),
-  ])
 }
 
 // Generated lists are mostly too short to overflow a queue in the middle of a picture.
 test "every delivery is what the log says it should be, over a long run" (seed: u64) {
   var rng = random.new(seed)
   compare_with_log(List.filled_by(300, _ => random_step(edit rng)))
+}
+
+test "every delivery is what the log says it should be, over many pages" (seed: u64) {
+  var rng = random.new(seed)
+  steps = List.filled_by(200, _ => if rng.below(4) > 0 {
+    random_step(edit rng)
+  } else {
+    first = Sensor { name: pick(edit rng, Name.all), number: u8(rng.below(60)) }
+    Step.publish_run(first, pick(edit rng, [1, 2, 3, 4, 40]), pick(edit rng, Level.all))
+  })
+
+  compare_with_log(steps, names_per_step: 1 + rng.below(150))
 }
 
 fn random_step(edit rng: random.Rng) -> Step {

@@ -6,8 +6,11 @@ part bus, subscribers
 
 import tasks
 import ./directories { Directory }
-import ./mailboxes { Mailbox, Tray }
+import ./groups
+import ./mailboxes { Tray }
 import ./names
+import ./subscriptions { Subscription, Subscriptions, Ticket }
+import ./tables { Table }
 import ./updates
 
 pub type Level = updates.Level

@@ -24,11 +24,11 @@ test "a full bus refuses a new name, but still finds its old ones" {
 }
 
 test "an alarm change is a value whose level differs from the one before, or from normal" {
-  var bus = Bus<Int>.new(1), changes = List<Bool>()
-  topic = bus.register("a")
+  var changes = List<Bool>()
   for level in [Level.warning, :warning, :critical, :normal, :normal] {
-    bus.publish(topic, 0, level)
-    changes.push(bus.current[0] is some(update) and update.is_alarm_change())
+    publish("a", 0, level)
+    console = subscribe(Telemetry, ["a"], 0)
+    changes.push(console.delivery() is :opening([update]) and update.is_alarm_change())
   }
 
   expect changes == [true, false, true, true, false]
@@ -77,11 +77,17 @@ test "the opening picture has the current value of each name in the branches, on
   expect next(edit console) == "opening sat1/battery=3 sat1/wheel=4"
 }
 
+fn bus_with_short_steps(max_names: Size) -> Bus<Int> {
+  var bus = Bus<Int>.new(max_names)
+  bus.names_per_step = 256
+  bus
+}
+
 test "a picture of many names is taken in several steps, and misses none" {
-  with Telemetry = Bus<Int>.new(1000) {
+  with Telemetry = bus_with_short_steps(1000) {
     for n in 0..1000 { publish("sensor/{n}", n) }
     var console = subscribe(Telemetry, [""], 0)
-    expect Telemetry.collect.calls.size == 4
+    expect Telemetry.collect.calls.size == 6
     expect console.delivery() is :opening(picture)
       and picture.map(update => update.value) == List.filled_by(1000, n => n)
   }
@@ -125,7 +131,7 @@ test "a console whose queue overflows is told so and given a fresh picture, and 
   publish("heater", 4, :normal)
 
   expect next(edit large) == "changes heater=1 heater=2 heater=3 heater=4"
-  expect next(edit small) == "alarms heater=1 heater=2, lost 1, picture heater=4 quiet=0"
+  expect next(edit small) == "alarms heater=1 heater=2, lost 1, picture quiet=0 heater=4"
 
   publish("heater", 5, :warning)
   expect next(edit small) == "changes heater=5"
@@ -134,9 +140,9 @@ test "a console whose queue overflows is told so and given a fresh picture, and 
 test "a subscriber that leaves gives up its mailbox, and the others carry on" {
   first = subscribe(Telemetry, [""], 4)
   var second = subscribe(Telemetry, [""], 4)
-  key = first.key
+  ticket = first.ticket
   first.unsubscribe(Telemetry)
-  expect Telemetry.detach(key) fails :wrong_bus
+  expect Telemetry.detach(ticket) fails :wrong_bus
 
   publish("wheel", 1)
   expect next(edit second) == "opening " and next(edit second) == "changes wheel=1"
@@ -272,22 +278,41 @@ test "with_subscription unsubscribes, whether its body returns or fails" {
   expect Telemetry.detach.calls.size == 2
 }
 
-test "publishing goes on during a picture, which has the values from the end of it" {
+test "publishing goes on during a picture, and what comes after its instant is in the stream" {
   sim.set_max_delay(0ms)
-  with Telemetry = Bus<Int>.new(1000) {
+  with Telemetry = bus_with_short_steps(1000) {
     for n in 0..1000 { publish("sensor/{n}", 0) }
+    var console = subscribe(Telemetry, [""], 0)
+    _ = next(edit console)
+    publish("sensor/500", 1, :critical)
     start = Clock.monotonic()
-    (console, _) = tasks.all(
-      () => subscribe(Telemetry, [""], 4),
-      () => for name in ["sensor/0", "sensor/999"] { publish(name, 1) },
+    _ = tasks.all(
+      () => console.receive(Telemetry),
+      () => {
+        _ = tasks.sleep(pause_between_steps)
+        expect Telemetry.collect.calls.last()?.result == Collected.unfinished
+        for name in ["sensor/0", "sensor/999"] { publish(name, 2) }
+      },
     )
 
-    expect console.delivery() is :opening(picture)
-      and shown(picture.filter(update => update.value == 1)) == "sensor/0=1 sensor/999=1"
+    expect console.delivery() is :overflowed(Overflow { picture, .. })
+      and picture.size == 1000
+      and shown(picture.filter(update => update.value > 0)) == "sensor/500=1"
 
     // The reader really slept between its steps, which a yield wouldn't do.
     expect Clock.monotonic() > start
+    expect next(edit console) == "changes sensor/0=2 sensor/999=2"
   }
+}
+
+test "a subscriber that takes another's place gets nothing from the other's branches" {
+  publish("sat1/wheel", 1)
+  publish("sat2/wheel", 2)
+  opened("sat1").unsubscribe(Telemetry)
+  var console = opened("sat3")
+  publish("sat1/wheel", 3, :critical)
+  publish("sat3/wheel", 4, :critical)
+  expect next(edit console) == "changes sat3/wheel=4"
 }
 
 test "a console in an isolated call doesn't carry its last delivery through each step" {
