@@ -76,10 +76,12 @@ pub fn Bus.publish_all(edit self, samples: [Sample<T>]) fails Problem uses tasks
   if @is_closed { fail :closed }
   if samples.any(sample => sample.topic.bus_key != @key) { fail :wrong_bus }
 
-  for sample in samples {
-    if not @values.store_if_quiet(sample.topic.id, sample.value, sample.level) {
-      @post(sample.topic.id, sample.value, sample.level)
-    }
+  var at = 0
+  loop {
+    at += @values.store_while_quiet(samples[at..], s => (s.topic.id, s.value, s.level))
+    sample = samples.get(at) else return
+    @post(sample.topic.id, sample.value, sample.level)
+    at += 1
   }
 }
 

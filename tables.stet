@@ -61,6 +61,26 @@ pub inline fn Table.store_if_quiet(edit self, id: TopicId, value: T, level: Leve
   true
 }
 
+// Stores items for as long as they're quiet, and returns how many were. Its loop has no calls, and
+// writes nothing that another thread is waiting to read.
+pub inline fn Table.store_while_quiet<T: Plain, Item: Plain>(
+  edit self,
+  items: [Item],
+  parts_of: fn(Item) -> (TopicId, T, Level),
+) -> Size {
+  edit slots = @slots[..]
+  gates = @gates[..slots.size]
+  var sequence = @last_sequence
+  for item in items {
+    (id, value, level) = parts_of(item)
+    if id >= slots.size or gates[id] != gate_of(level, level) { break }
+    sequence += 1
+    slots[id] = Slot { value, sequence }
+  }
+
+  sequence - replace(edit @last_sequence, sequence)
+}
+
 // Returns the update that a value will be, if it's the next to be stored.
 pub fn Table.next_update(self, id: TopicId, value: T, level: Level) -> Update<T> {
   Update {
