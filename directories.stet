@@ -2,67 +2,72 @@
 // and a branch's topics are found without looking at any other name.
 
 import ./groups { Group }
+import ./links { Link, Links }
 import ./names { separator }
 import ./updates { TopicId }
 
-// A branch, by its position in `branches`.
+// The branch "" is the root. Any other is numbered one more than its position in `branches`.
 type BranchId = u32
 
 const root: BranchId = 0
 
-// Stands for the name that's the parent branch and then one more part, by its position in `parts`.
-data Link { parent: BranchId, part: u32 }
-
 pub type Directory {
+  // A link has a part's position here.
   parts: Set<Text> = Set(),
-  // The topics below each branch that has any, in the order of their pages.
-  branches: Map<Link?, List<Group>> = Map.of_pairs([(none, [])]),
   // A topic's position here is its id.
-  topics: Set<Link> = Set(),
+  topics: Links,
+  // The branches that have names below them.
+  branches: Links,
+  // The topics below each branch, in the order of their pages.
+  members: List<List<Group>> = [[]],
 }
 
 pub fn Directory.new(max_names: Size) -> Directory {
-  var directory = Directory {}
+  var directory = Directory { topics: Links.new(max_names), branches: Links.new(max_names) }
 
   // Growing these later would hold up every publisher while they were moved.
   directory.parts.reserve(max_names)
-  directory.branches.reserve(max_names)
-  directory.topics.reserve(max_names)
+  directory.members.reserve_exact(max_names)
   directory
 }
 
-pub fn Directory.count(self) -> Size { @topics.size }
+pub fn Directory.count(self) -> Size { @topics.count() }
 
-pub fn Directory.id_of(self, name: Str) -> TopicId? {
-  u32(try @topics.position(try @link_of(name)))
-}
+pub fn Directory.id_of(self, name: Str) -> TopicId? { @topics.position_of(try @link_of(name)) }
 
 fn Directory.link_of(self, name: Str) -> Link? {
   var link: Link? = none
   for part in name.split(separator) {
-    parent = if link is none { root } else { u32(try @branches.position(link)) }
+    parent = if link is some(above) { try @branch_of(above) } else { root }
     link = Link { parent, part: u32(try @parts.position(part)) }
   }
 
   link
 }
 
+fn Directory.branch_of(self, link: Link) -> BranchId? { (try @branches.position_of(link)) + 1 }
+
 // Adds a name that isn't there yet, and returns its id.
 pub fn Directory.add(edit self, name: Str) -> TopicId {
-  id = u32(@topics.size)
+  topic = Group.of(u32(@count()))
   var link: Link? = none
   for part in name.split(separator) {
-    parent = @branches.position_or_insert(link, [])
-    append(edit @branches.value_at(parent), Group.of(id))
-    @parts.add(part)
-    link = Link {
-      parent: u32(parent),
-      part: u32(@parts.position(part) else panic("it was just added")),
-    }
+    parent = if link is some(above) { @branch_of(above) else @add_branch(above) } else { root }
+    append(edit @members[parent], topic)
+    link = Link { parent, part: u32(@parts.position(part) else @add_part(part)) }
   }
 
   @topics.add(link else panic("a name has at least one part"))
-  id
+}
+
+fn Directory.add_branch(edit self, link: Link) -> BranchId {
+  @members.push([])
+  @branches.add(link) + 1
+}
+
+fn Directory.add_part(edit self, part: Str) -> Size {
+  @parts.add(part)
+  @parts.size - 1
 }
 
 fn append(edit groups: List<Group>, group: Group) {
@@ -74,11 +79,12 @@ fn append(edit groups: List<Group>, group: Group) {
 }
 
 pub fn Directory.name_of(self, id: TopicId) -> Text? {
-  if id >= @topics.size { return none }
-  var parts = List<Str>(), next: Link? = @topics.key_at(id)
-  while next is some(link) {
+  if id >= @count() { return none }
+  var link = @topics.at(id), parts = List<Str>()
+  loop {
     parts.push(@parts.key_at(link.part))
-    next = @branches.key_at(link.parent)
+    if link.parent == root { break }
+    link = @branches.at(link.parent - 1)
   }
 
   parts.reverse()
@@ -88,7 +94,7 @@ pub fn Directory.name_of(self, id: TopicId) -> Text? {
 // Returns the topics below a branch, which leaves out the one that has the branch's own name. New
 // names only ever change the last group, or add more after it.
 pub fn Directory.topics_below(self, branch: Str) -> [Group] {
-  if branch.is_empty() { return @branches.value_at(root) }
+  if branch.is_empty() { return @members[root] }
   link = @link_of(branch) else return []
-  @branches.get(link) else return []
+  @members[@branch_of(link) else return []]
 }
