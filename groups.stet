@@ -10,6 +10,8 @@ pub data Group { page: u32, members: u64 }
 
 // Returns the group that has only this topic.
 pub fn Group.of(id: TopicId) -> Group {
+  claim result.page == id / 64 and result.members == u64(1) << (id % 64)
+
   Group { page: id / page_size, members: 1 << (id % page_size) }
 }
 

@@ -81,14 +81,39 @@ pub type Mailbox<T: Plain> {
   delivered_sequence: Int = 0,
 }
   // However much is posted, the queue holds no more than it was made with room for.
-  tested claim @alarms.size <= @alarm_capacity
+  claim @alarms.size <= @alarm_capacity
 
   // No alarm change is lost while there's room for it.
-  tested claim @lost_alarms >= 0
-  tested claim @lost_alarms == 0 or @alarms.size == @alarm_capacity
+  claim @lost_alarms >= 0
+  claim @lost_alarms == 0 or @alarms.size == @alarm_capacity
+
+  // It never has anything of a topic that it doesn't watch.
+  claim every watch in @watches {
+    watch.unread & ~watch.members == 0 and watch.owed & ~watch.members == 0
+  }
+
+  // Nothing changes the room that it has.
+  claim every method { @alarm_capacity == old @alarm_capacity }
+
+  // The alarm changes that a cut took are kept as they are until they're handed over.
+  claim every method except [cut, hand_over] {
+    identical(@tray.alarms, old @tray.alarms) and @tray.lost_alarms == old @tray.lost_alarms
+  }
+
+  // Only posting and cutting change the queue.
+  claim every method except [post, cut] {
+    identical(@alarms, old @alarms) and @lost_alarms == old @lost_alarms
+  }
+
+  // Reading and posting never change what's watched.
+  claim every method except [add_watch, watch] {
+    @watches.size == old @watches.size and every at, watch in @watches {
+      watch.page == (old @watches)[at].page and watch.members == (old @watches)[at].members
+    }
+  }
 
 pub fn Mailbox.new(alarm_capacity: Size) -> Mailbox<T> {
-  tested claim result.alarm_capacity == alarm_capacity and result.watches.is_empty()
+  claim result.alarm_capacity == alarm_capacity and result.watches.is_empty()
 
   var mailbox = Mailbox<T> { alarm_capacity, alarms: [] }
   mailbox.alarms.reserve_exact(alarm_capacity)
@@ -106,6 +131,9 @@ pub fn Mailbox.add_watch(edit self, page: u32) -> u32 {
 }
 
 pub fn Mailbox.watch(edit self, at: u32, members: u64, edit values: Table<T>) {
+  claim @watches[at].members == (old @watches)[at].members | members
+  claim are_others_unchanged(old @watches, @watches, at)
+
   edit watch = @watches[at]
   added = members & ~watch.members
   watch.members |= added
@@ -116,17 +144,45 @@ pub fn Mailbox.watch(edit self, at: u32, members: u64, edit values: Table<T>) {
 // Takes in an update of a topic in this watch's page, just before it's stored in the table. Any
 // topic that's armed or has an alarm change must come here.
 pub fn Mailbox.post(edit self, at: u32, update: Update<T>, values: Table<T>) {
+  spec bit = Group.of(update.topic_id).members
+  spec is_watched = (old @watches)[at].members & bit != 0
+  spec is_alarm = is_watched and update.level != update.previous_level
+
+  claim if is_watched {
+    bit & ~@watches[at].unread == 0
+      and (old @watches)[at].unread & ~@watches[at].unread == 0
+      and are_others_unchanged(old @watches, @watches, at)
+  } else {
+    identical(self, old self)
+  }
+
+  // An alarm change joins the end of the queue, or else it's counted. Other updates do neither.
+  claim if is_alarm and old @alarms.size < @alarm_capacity {
+    identical(@alarms, old @alarms + [update]) and @lost_alarms == 0
+  } else {
+    identical(@alarms, old @alarms) and @lost_alarms == old @lost_alarms + Int(is_alarm)
+  }
+
   topic = Group.of(update.topic_id).members
   edit watch = @watches[at]
   if watch.members & topic == 0 { return }
+  prove topic & ~watch.members == 0 by bits
 
   watch.copy_owed(values, @delivered_sequence, edit @tray.latest)
   if watch.unread == 0 { @unread_watches.push(at) }
-  watch.unread |= topic
-  if watch.unread.count_ones() > most_marked_singly { watch.unread = watch.members }
+  watch.unread = marked(watch.unread, topic, watch.members)
 
   if not update.is_alarm_change() { return }
   if @alarms.size < @alarm_capacity { @alarms.push(update) } else { @lost_alarms += 1 }
+}
+
+// Returns a watch's unread topics, with one more of its members among them.
+fn marked(unread: u64, topic: u64, members: u64) -> u64 {
+  claim if (unread | topic) & ~members == 0 {
+    result & ~members == 0 and unread & ~result == 0 and topic & ~result == 0
+  }
+
+  if (unread | topic).count_ones() > most_marked_singly { members } else { unread | topic }
 }
 
 fn Watch.copy_owed<T: Plain>(
@@ -135,6 +191,8 @@ fn Watch.copy_owed<T: Plain>(
   delivered_sequence: Int,
   edit latest: List<Update<T>>,
 ) {
+  claim self == Watch { ..old self, owed: 0 }
+
   if @owed == 0 { return }
   values.copy_newer(Group { page: @page, members: @owed }, delivered_sequence, edit latest)
   @owed = 0
@@ -144,6 +202,9 @@ fn Watch.copy_owed<T: Plain>(
 // delivery is a picture, and so is one that lost alarm changes.
 pub fn Mailbox.cut(edit self, edit tray: Tray<T>, edit values: Table<T>) {
   require not @is_cut
+
+  claim identical(@tray.alarms, old @alarms) and @tray.lost_alarms == old @lost_alarms
+  claim @alarms.is_empty() and @lost_alarms == 0 and not @has_unread()
 
   tray.clear()
   swap(edit @tray, edit tray)
@@ -193,8 +254,12 @@ pub fn Mailbox.gather(edit self, values: Table<T>, budget: Int) -> Bool {
 
 // Gives the reader its tray back, once everything has been gathered.
 pub fn Mailbox.hand_over(edit self, edit tray: Tray<T>) {
-  tested claim identical(tray, old @tray)
+  claim identical(tray, old @tray)
 
   swap(edit @tray, edit tray)
   @is_cut = false
+}
+
+spec fn are_others_unchanged(before: [Watch], after: [Watch], changed: Int) -> Bool {
+  after.size == before.size and every at, watch in after { at == changed or watch == before[at] }
 }
