@@ -220,7 +220,8 @@ fn random_step(edit rng: random.Rng) -> Step {
     0 => :unsubscribe(seat)
     1..=4 => :attach(seat, pick(edit rng, Branch.all), rng.choice(Branch.all), rng.below(4))
     5..=20 => :collect_once(seat)
-    21..=30 => :publish(pick(edit rng, Name.all), :normal)
+    21 => :register(pick(edit rng, Name.all))
+    22..=30 => :publish(pick(edit rng, Name.all), :normal)
     else => :publish(pick(edit rng, Name.all), pick(edit rng, Level.all))
   }
 }

@@ -305,6 +305,14 @@ test "publishing goes on during a picture, and what comes after its instant is i
   }
 }
 
+test "a name that's added after subscribing is delivered, even if a later one had a value first" {
+  var console = opened("sat1")
+  _ = Telemetry.register("sat1/wheel")
+  publish("sat2/wheel", 1)
+  publish("sat1/wheel", 2)
+  expect next(edit console) == "changes sat1/wheel=2"
+}
+
 test "a subscriber that takes another's place gets nothing from the other's branches" {
   publish("sat1/wheel", 1)
   publish("sat2/wheel", 2)

@@ -5,7 +5,7 @@ import ../tests/flood { ConsolePlan, Plan }
 fn main() {
   overflow_count = flood.run(Plan {
     publisher_count: 2,
-    sensor_count: 2000,
+    sensor_count: 10_000,
     round_count: 5000,
     noisy_count: 3,
     alarm_period: 4,

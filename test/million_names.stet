@@ -1,4 +1,5 @@
-// Checks the rules on real threads with a million names, where a picture takes thousands of steps.
+// Checks the rules on real threads with a million names, where a picture takes over a hundred
+// steps.
 
 import ../tests/flood { ConsolePlan, Plan }
 
