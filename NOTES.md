@@ -5,8 +5,9 @@
   value a level (normal, warning or critical), and an *alarm change* is a value whose level differs
   from the one before it under that name. The bus knows nothing of limits.
 - **How can a mailbox's memory be fixed if names come and go?** It needs room for a value under
-  each name. So names can be added at any time, but only up to a number that's chosen with the bus,
-  and they're never removed.
+  each name that it watches, so it grows when names are added to its branches, and at no other time.
+  Names can be added at any time, but only up to a number that's chosen with the bus, and they're
+  never removed.
 
 ## Rules that must always hold
 1. My opening picture shows my branches as they were at one instant, and nothing that's published
@@ -33,8 +34,9 @@
   moment show only as the levels in it.
 - A full queue keeps its oldest alarm changes. Those that come after, up to the moment of the fresh
   picture, are counted and dropped. With a capacity of 0, every alarm change is an overflow.
-- A `receive` that times out delivers no changes. One that has begun a picture finishes it, even
-  past its timeout or a cancel.
+- A `receive` that times out delivers no changes. One that has begun a delivery finishes it, even
+  past its timeout or a cancel. A large delivery takes several steps, and what's published during
+  them is left for the next.
 - A closed bus refuses to publish. A late subscriber gets the final picture, and then the end.
 - A topic or a subscriber is refused by any bus but its own.
 - A subscriber that's dropped without unsubscribing, as after a panic, keeps its mailbox for as long

@@ -2,10 +2,10 @@
 
 An in-process publishing bus for consoles that may be far slower than its publishers. Publishers
 post values under names such as `sat1/power/battery`. A subscriber chooses branches, gets a
-consistent opening picture, and then gets what changes. Its mailbox has a fixed size: an unread
-routine value is replaced by its successor, while alarm changes are queued in full. If that queue
-overflows, the subscriber is told so and given a fresh picture. No publisher waits for a console to
-read.
+consistent opening picture, and then gets what changes. Its mailbox doesn't grow as it falls
+behind: an unread routine value is replaced by its successor, while alarm changes are queued in full.
+If that queue overflows, the subscriber is told so and given a fresh picture. No publisher waits for a
+console to read.
 
 ## Using it
 
@@ -85,54 +85,82 @@ instant. NOTES.md has the finer rules.
 
 ## Speed and memory
 
-The bus has one lock. A reader takes its mail by trading buffers, without a copy. A picture is taken
-256 names at a time, and publishers run between the steps. So a publish costs more with more
-subscribers, but no more when one falls behind.
+The bus has one lock, and keeps each name's current value once. A mailbox queues alarm changes, but
+only marks which names are unread. So most values cost a publisher one test and one write, however
+many consoles there are. A reader copies its delivery about 8,000 values at a time, and publishers
+run between the steps. The delivery is still of one instant, because a publisher that would replace
+a value that the reader hasn't reached copies it first.
 
-These times are from bench/main.stet on four x86-64 cores, with every reader on all the names. A
-stalled console never reads, and the sluggish ones overflow all the time.
+bench/control_room.stet has two publishers post 200 million values under 100,000 names, nine tenths
+of them in frames, beside 40 consoles. These are its medians on four shared x86-64 cores.
+
+| What | How much |
+|-|-:|
+| The publishers' time | 2.6 s |
+| A publisher's wait, one call in 1,000 | 17 µs |
+| One call in 100,000 | 150 µs |
+| The longest | 4 ms |
+| Opening on 500 names | 35 µs |
+| A fresh picture of 500 names | 14 µs |
+| A fresh picture of 5,000 names | 57 µs |
+| A fresh picture of every name | 1.6 ms |
+| The process's peak memory | 16.5 MB |
+
+Most of that time goes on the lock, which the two publishers compete for, so post frames where you
+can. A stand-in that only locks and stores, with no consoles, takes about 2.2 s.
+
+These times are from bench/main.stet, with one publisher and every reader on all the names. A stalled
+console never reads, and the sluggish ones overflow all the time.
 
 | Names | Values in a call | Consoles | Time for a value | 99.9% of calls |
 |-:|-:|-|-:|-:|
-| 10,000 | 100 | none | 3 ns | 0.4 µs |
-| 10,000 | 100 | 1 stalled | 5 ns | 0.7 µs |
-| 10,000 | 100 | 8 stalled | 17 ns | 12 µs |
-| 10,000 | 100 | 64 stalled | 250 ns | 91 µs |
-| 10,000 | 100 | 1 quick, 2 sluggish | 9 ns | 12 µs |
-| 10,000 | 1 | 1 quick, 2 sluggish | 43 ns | 4 µs |
-| 1,000,000 | 100 | 2 sluggish | 10 ns | 17 µs |
+| 10,000 | 100 | none | 2 ns | 0.7 µs |
+| 10,000 | 100 | 64 stalled | 3 ns | 1.3 µs |
+| 10,000 | 100 | 1 quick, 2 sluggish | 4 ns | 45 µs |
+| 10,000 | 1 | 1 stalled | 5 ns | 0.2 µs |
+| 10,000 | 1 | 1 quick, 2 sluggish | 65 ns | 6 µs |
+| 1,000,000 | 100 | 2 sluggish | 14 ns | 60 µs |
 
-A picture takes its reader 2.4 ms for 10,000 names on the bus, and 230 ms for a million. The lock
-isn't fair, so with two publishers going flat out, one call in 1,000 waited 240 µs.
+A picture of a million names takes its reader 20 ms. Two other things hold the lock for longer on a
+large bus:
+- The start of a delivery marks all that it will have, which takes about 1 ms for a million names.
+- A name's first value makes room for those of all the names before it, at up to 15 ns each. That's
+  never noticed if first values are published in the order of registering.
 
-With F64 values, a subscriber reserves 72 bytes for each of the bus's `max_names` and 128 for each
-place in its alarm queue. In a server's request, a worker or `tasks.isolated`, the runtime copies
-the buffers that it would have traded, so there they're regrown for each delivery, up to about the
-same size. Give a busy console a thread or a plain task.
+With F64 values, the bus takes 33 bytes for a name, plus one copy of each different part of a name.
+A subscriber takes 24 bytes for each name that it watches, about 70 for each run of 64 ids that has
+any of them, and 72 for each place in its alarm queue. It grows only when names are added to its
+branches. In a server's request, a worker or `tasks.isolated`, the runtime copies a delivery out of
+the bus, so there its buffers are regrown each time. Give a busy console a thread or a plain task.
 
 ## What's proved
 
-The proofs are about matching names, and about one mailbox of Int or F64 values.
+The proofs are about matching a new name, and about one mailbox of Int or F64 values.
 
-- A branch has exactly its own name and the names below it.
-- A mailbox never holds more alarm changes than its capacity. Beside them it holds at most one value
-  for each name, and none for a name that it doesn't watch.
-- Posting a watched name's value replaces that name's unread one, and leaves the others alone.
+- The test that decides whether a new name is in a subscriber's branches is right: a branch has
+  exactly its own name and the names below it.
+- A mailbox never holds more alarm changes than its capacity, and never marks a name that it doesn't
+  watch.
+- Posting a watched name's value to a mailbox marks that name unread, and clears no other's mark.
 - A posted alarm change joins the end of the queue if there's room, and is otherwise counted as lost.
-- Reading hands over all that the mailbox held, and leaves it empty. Putting that in order keeps
-  every alarm change, in order, and puts the routine values after them.
+- Reading hands over every queued alarm change and the count of those lost, and leaves the queue
+  empty. Putting a delivery in order keeps every alarm change, in order, and puts the routine values
+  after them.
 
 ## What's only tested
 
-How the bus feeds the mailboxes is only tested. That includes the rules that a picture is consistent
-and has no gap after it, that values never go backward, that an overflow is reported with a fresh
-picture, and that a waiting console is woken.
+Which values the bus posts to the mailboxes, and how a delivery's values are copied, are only tested.
+That includes the rules that a delivery has each unread name's latest value once, that a picture is
+consistent and has no gap after it, that values never go backward, that an overflow is reported with
+a fresh picture, and that a waiting console is woken. So is finding the names that a branch already
+has when it's subscribed to.
 
 - subscribers.tests compares each delivery with a plain log of everything published, over generated
-  steps that also publish in the middle of a picture.
+  steps that also publish in the middle of a delivery.
+- directories.tests compares the tree of names with a plain list.
 - tests/flood.stet has consoles check those rules while several threads publish. It runs in
   simulation, and on real threads with up to a million names.
-- mailboxes.tests checks that a mailbox allocates nothing once it's made. The times above were
+- mailboxes.tests checks that a mailbox allocates nothing once it's open. The times above were
   measured, and no test holds the code to them.
 
 The package's indexes and counters are checked at run time.
