@@ -123,7 +123,8 @@ console never reads, and the sluggish ones overflow all the time.
 
 A picture of a million names takes its reader 20 ms. Two other things hold the lock for longer on a
 large bus:
-- The start of a delivery marks all that it will have, which takes about 1 ms for a million names.
+- The start of a delivery marks all that it will have, and with a million names the slowest calls
+  waited 1 to 3 ms.
 - A name's first value makes room for those of all the names before it, at up to 15 ns each. That's
   never noticed if first values are published in the order of registering.
 

@@ -2,8 +2,6 @@
 
 part of telemetry
 
-import hint
-
 // Every name needs a TopicId.
 pub type NameCount = Int where 0 <= it <= 1 << 32
 
@@ -87,7 +85,6 @@ pub fn Bus.publish_all(edit self, samples: [Sample<T>]) fails Problem uses tasks
 
 // Publishes a value that mailboxes may have to hear of.
 fn Bus.post(edit self, id: TopicId, value: T, level: Level) {
-  hint.no_inline()
   update = @values.next_update(id, value, level)
   @subscriptions.post(update, edit @values)
   @values.store(update)
