@@ -1,0 +1,46 @@
+// Checks that the built bus publishes about as quickly beside a thousand consoles that have fallen
+// behind as it does alone. If each value visited their mailboxes, it would be thousands of times
+// slower, so the limit can leave room for a busy machine.
+
+import clock { FineClock }
+import telemetry { Bus, Sample }
+
+locked port Telemetry = Bus<F64>
+
+const name_count = 2000
+const stalled_count = 1000
+const most_slowdown = 10
+
+fn main() {
+  for frame_size in [1, 100] {
+    alone = quickest_pass(0, frame_size)
+    beside = quickest_pass(stalled_count, frame_size)
+    Console.print("{frame_size} at a time, a pass took {alone} ns alone, and then {beside} ns")
+    if beside > most_slowdown * alone { panic("stalled consoles slow publishing down") }
+  }
+}
+
+// Returns the nanoseconds that it takes to publish under every name. A pass is far shorter than a
+// time slice, so the quickest of many wasn't interrupted.
+fn quickest_pass(console_count: Size, frame_size: Size) -> Int {
+  with Telemetry = Bus<F64>.new(name_count) {
+    samples = List.filled_by(name_count, n => Sample {
+      topic: Telemetry.register("sat/{n}"),
+      value: F64(n),
+    })
+
+    _stalled = List.filled_by(console_count, _ => telemetry.subscribe(Telemetry, [""], 4))
+    times = List.filled_by(200, _ => {
+      start = FineClock.nanos()
+      for frame in samples.chunks(frame_size) { publish(frame) }
+      FineClock.nanos() - start
+    })
+
+    times.min() else panic("there were passes")
+  }
+}
+
+fn publish(frame: [Sample<F64>]) {
+  [sample] = frame else return Telemetry.publish_all(frame)
+  Telemetry.publish(sample.topic, sample.value, sample.level)
+}
