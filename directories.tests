@@ -2,7 +2,12 @@ import random
 
 fn ids_below(directory: Directory, branch: Str) -> List<Int> {
   var ids = List<Int>()
-  for group in directory.topics_below(branch) { group.each(id => ids.push(id)) }
+  for group in directory.topics_below(branch) {
+    for k in 0..64 {
+      if (group.members >> k) & 1 == 1 { ids.push(Int(group.page) * 64 + k) }
+    }
+  }
+
   ids
 }
 

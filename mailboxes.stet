@@ -7,7 +7,7 @@
 // were unread then are *owed*. The reader copies them in steps, and publishers run in between. One
 // that's about to replace an owed value copies it first.
 
-import ./groups { Group }
+import ./groups { Group, Page }
 import ./tables { Table }
 import ./updates { Update }
 
@@ -59,7 +59,7 @@ pub fn Tray.put_in_order(edit self) {
 
 // The topics that a mailbox watches in one page, and which of them are unread or owed. Those that
 // aren't unread are always armed.
-pub data Watch { page: u32, members: u64 = 0, unread: u64 = 0, owed: u64 = 0 }
+pub data Watch { page: Page, members: u64 = 0, unread: u64 = 0, owed: u64 = 0 }
 
 pub type Mailbox<T: Plain> {
   pub readonly alarm_capacity: Size,
@@ -78,7 +78,7 @@ pub type Mailbox<T: Plain> {
   owed_watches: List<u32> = [],
   visited_count: Size = 0,
   // Values up to this sequence were in earlier deliveries. It's 0 for a picture.
-  delivered_sequence: Int = 0,
+  delivered_sequence: Size = 0,
 }
   // However much is posted, the queue holds no more than it was made with room for.
   claim @alarms.size <= @alarm_capacity
@@ -123,7 +123,7 @@ pub fn Mailbox.new(alarm_capacity: Size) -> Mailbox<T> {
 pub fn Mailbox.has_unread(self) -> Bool { not @unread_watches.is_empty() }
 
 // Adds an empty watch for a page that has none yet, and returns its position.
-pub fn Mailbox.add_watch(edit self, page: u32) -> u32 {
+pub fn Mailbox.add_watch(edit self, page: Page) -> u32 {
   @watches.push(Watch { page })
   @unread_watches.reserve(@watches.size - @unread_watches.size)
   @owed_watches.reserve(@watches.size - @owed_watches.size)
@@ -188,7 +188,7 @@ fn marked(unread: u64, topic: u64, members: u64) -> u64 {
 fn Watch.copy_owed<T: Plain>(
   edit self,
   values: Table<T>,
-  delivered_sequence: Int,
+  delivered_sequence: Size,
   edit latest: List<Update<T>>,
 ) {
   claim self == Watch { ..old self, owed: 0 }

@@ -1,37 +1,14 @@
 // The current value of every topic. All mailboxes share this one copy, so most of the time a
 // publisher only has to write here, however many subscribers there are.
 
+import masks
+import ./gates { Gate, armed, gate_of, is_gate, level_in, level_of, previous_level_of, set_armed }
 import ./groups { Group, page_size }
+import ./histories { are_latest, is_history, is_next, latest }
 import ./updates { Level, TopicId, Update }
 
 // A sequence of 0 marks a topic that has never had a value.
 data Slot<T: Plain> { value: T, sequence: Int }
-
-// One byte that tells a publisher whether a topic needs more than its slot written. Two bits have
-// the level, two have how that differs from the level before, and one is set if the topic is
-// *armed*, which means that a mailbox has to hear of its next value. So a value is *quiet*, and
-// needs nothing more, just when the whole byte equals its level.
-type Gate = u8
-
-const armed: Gate = 16
-
-fn gate_of(level: Level, previous_level: Level) -> Gate {
-  u8(Int(level)) | ((u8(Int(level)) ^ u8(Int(previous_level))) << 2)
-}
-
-fn level_of(gate: Gate) -> Level { Level.all[gate & 3] }
-
-fn previous_level_of(gate: Gate) -> Level { Level.all[(gate ^ (gate >> 2)) & 3] }
-
-// For each choice of eight topics, the word that arms their gates.
-const armed_words: List<u64> = List.filled_by(256, choice => {
-  var word: u64 = 0
-  for k in 0..8 {
-    if (choice >> k) & 1 == 1 { word |= u64(armed) << (8 * k) }
-  }
-
-  word
-})
 
 pub type Table<T: Plain> {
   pub readonly last_sequence: Int = 0,
@@ -40,9 +17,39 @@ pub type Table<T: Plain> {
   slots: List<Slot<T>> = [],
   // This has whole pages.
   gates: List<Gate> = [],
+  pub readonly history: ProofOnly<List<Update<T>>> = proof_only([]),
+}
+  claim @last_sequence == @history.size and is_history(@history)
+  claim @slots.size <= @gates.size and every gate in @gates { is_gate(gate) }
+
+  // It has just the last value that was published under each topic.
+  claim every id: TopicId {
+    identical(value_in(@slots, @gates, id), latest(@history, id))
+  }
+
+  // A topic starts out normal.
+  claim every id: TopicId {
+    id >= @gates.size or value_in(@slots, @gates, id) is not none or @gates[id] & ~armed == 0
+  }
+
+spec fn value_in<T: Plain>(slots: [Slot<T>], gates: [Gate], id: TopicId) -> Update<T>? {
+  if id >= slots.size or id >= gates.size or slots[id].sequence == 0 { return none }
+  Update {
+    topic_id: id,
+    sequence: slots[id].sequence,
+    value: slots[id].value,
+    level: level_in(gates[id] & 3),
+    previous_level: level_in((gates[id] ^ (gates[id] >> 2)) & 3),
+  }
+}
+
+pub spec fn Table.is_armed(self, id: TopicId) -> Bool {
+  id < @gates.size and @gates[id] & armed != 0
 }
 
 pub fn Table.new(max_names: Size) -> Table<T> {
+  claim result.history.is_empty()
+
   var new = Table<T> {}
 
   // Growing these later would hold up every publisher while they were moved.
@@ -51,13 +58,59 @@ pub fn Table.new(max_names: Size) -> Table<T> {
   new
 }
 
-pub fn Table.add_page(edit self) { @gates.grow_by(page_size, gate_of(:normal, :normal)) }
+pub fn Table.add_page(edit self) {
+  claim identical(@history, old @history)
+  claim every id: TopicId { @is_armed(id) == (old self).is_armed(id) }
+
+  @gates.grow_by(page_size, gate_of(:normal, :normal))
+}
+
+// The topic isn't armed, and neither this value nor the one before it is an alarm change.
+pub spec fn Table.is_quiet(self, id: TopicId, level: Level) -> Bool {
+  not @is_armed(id)
+    and latest(@history, id) is some(last)
+    and last.level == level
+    and last.previous_level == level
+}
+
+// All that has been stored since is routine, and of topics that aren't armed.
+pub spec fn Table.is_quietly_after(self, before: Table<T>) -> Bool {
+  before.history.is_prefix_of(@history)
+    and @gates == before.gates
+    and every at in before.history.size..@history.size {
+      @history[at].level == @history[at].previous_level and not @is_armed(@history[at].topic_id)
+    }
+}
+
+pub spec fn is_update_of<T: Plain>(update: Update<T>, parts: (TopicId, T, Level)) -> Bool {
+  identical((update.topic_id, update.value, update.level), parts)
+}
 
 // Stores a value and returns true if it's quiet, and otherwise does nothing.
 pub inline fn Table.store_if_quiet(edit self, id: TopicId, value: T, level: Level) -> Bool {
+  claim if result {
+    @history.size == old @history.size + 1
+      and @is_quietly_after(old self)
+      and is_update_of(@history[old @history.size], (id, value, level))
+  } else {
+    identical(self, old self)
+  }
+
+  claim if (old self).is_quiet(id, level) { result }
+
   if id >= @slots.size or @gates[id] != gate_of(level, level) { return false }
   @last_sequence += 1
   @slots[id] = Slot { value, sequence: @last_sequence }
+  spec update = Update {
+    topic_id: id,
+    sequence: @last_sequence,
+    value,
+    level,
+    previous_level: level,
+  }
+
+  proof histories.after_next(@history, update)
+  @history = proof_only(@history + [update])
   true
 }
 
@@ -68,21 +121,55 @@ pub inline fn Table.store_while_quiet<T: Plain, Item: Plain>(
   items: [Item],
   parts_of: fn(Item) -> (TopicId, T, Level),
 ) -> Size {
+  claim result <= items.size and @history.size == old @history.size + result
+  claim @is_quietly_after(old self)
+  claim every at in 0..result {
+    is_update_of(@history[old @history.size + at], parts_of(items[at]))
+  }
+
+  claim if result < items.size {
+    not @is_quiet(parts_of(items[result]).0, parts_of(items[result]).2)
+  }
+
+  spec var history = @history
   edit slots = @slots[..]
   gates = @gates[..slots.size]
   var sequence = @last_sequence
-  for item in items {
+  for done, item in items {
+    invariant sequence == history.size and sequence == old @history.size + done
+    invariant is_history(history) and (old @history).is_prefix_of(history)
+    invariant every id: TopicId { identical(value_in(slots, gates, id), latest(history, id)) }
+    invariant every id: TopicId {
+      id >= slots.size or slots[id].sequence != 0 or gates[id] & ~armed == 0
+    }
+
+    invariant every at in old @history.size..history.size {
+      history[at].level == history[at].previous_level
+        and history[at].topic_id < gates.size
+        and gates[history[at].topic_id] & armed == 0
+    }
+
+    invariant every at in 0..done {
+      is_update_of(history[old @history.size + at], parts_of(items[at]))
+    }
+
     (id, value, level) = parts_of(item)
     if id >= slots.size or gates[id] != gate_of(level, level) { break }
     sequence += 1
     slots[id] = Slot { value, sequence }
+    spec update = Update { topic_id: id, sequence, value, level, previous_level: level }
+    proof histories.after_next(history, update)
+    spec history = history + [update]
   }
 
+  @history = proof_only(history)
   sequence - replace(edit @last_sequence, sequence)
 }
 
 // Returns the update that a value will be, if it's the next to be stored.
 pub fn Table.next_update(self, id: TopicId, value: T, level: Level) -> Update<T> {
+  claim is_update_of(result, (id, value, level)) and is_next(result, @history)
+
   Update {
     topic_id: id,
     sequence: @last_sequence + 1,
@@ -93,35 +180,73 @@ pub fn Table.next_update(self, id: TopicId, value: T, level: Level) -> Update<T>
 }
 
 // Makes an update its topic's current value, and disarms the topic.
-pub fn Table.store(edit self, update: Update<T>) {
+internal fn Table.store(edit self, update: Update<T>) {
+  proved require is_next(update, @history)
+  claim identical(@history, old @history + [update])
+  claim every id: TopicId {
+    @is_armed(id) == (id != update.topic_id and (old self).is_armed(id))
+  }
+
   id = update.topic_id
   @slots.grow_to(Int(id) + 1, Slot { value: update.value, sequence: 0 })
   @slots[id] = Slot { value: update.value, sequence: update.sequence }
   @gates[id] = gate_of(update.level, update.previous_level)
   @last_sequence = update.sequence
+  proof histories.after_next(@history, update)
+  @history = proof_only(@history + [update])
 }
 
-pub fn Table.arm(edit self, group: Group) { @edit_gates(group, (gates, bits) => gates | bits) }
+pub fn Table.arm(edit self, group: Group) {
+  claim identical(@history, old @history)
+  claim every id: TopicId { @is_armed(id) == ((old self).is_armed(id) or group.has(id)) }
 
-pub fn Table.disarm(edit self, group: Group) { @edit_gates(group, (gates, bits) => gates & ~bits) }
+  set_armed(edit @gates, group, true)
+}
 
-// Changes a page's gates eight at a time.
-inline fn Table.edit_gates(edit self, group: Group, change: fn(u64, u64) -> u64) {
-  edit gates = @gates.chunk(group.page, page_size)
-  for at in 0..page_size by 8 {
-    gates.store_le64(at, change(gates.load_le64(at), armed_words[u8.wrap(group.members >> at)]))
+pub fn Table.disarm(edit self, group: Group) {
+  claim identical(@history, old @history)
+  claim every id: TopicId {
+    @is_armed(id) == ((old self).is_armed(id) and not group.has(id))
   }
+
+  set_armed(edit @gates, group, false)
 }
 
 // Appends the current value of each of these topics that was published after the given sequence.
-pub fn Table.copy_newer(self, group: Group, sequence: Int, edit updates: List<Update<T>>) {
-  group.each(id => if @slots.get(id) is some(slot) and slot.sequence > sequence {
-    updates.push(Update {
-      topic_id: u32(id),
-      sequence: slot.sequence,
-      value: slot.value,
-      level: level_of(@gates[id]),
-      previous_level: previous_level_of(@gates[id]),
-    })
-  })
+pub fn Table.copy_newer(self, group: Group, sequence: Size, edit updates: List<Update<T>>) {
+  spec start = old updates.size
+
+  claim (old updates).is_prefix_of(updates)
+  claim are_latest(updates[start..], @history, sequence, id => group.has(id))
+
+  var rest = group.members
+  spec var from = 0
+  while rest != 0 {
+    invariant 0 <= from <= 64
+    invariant every k in 0..64 {
+      has_bit(rest, k) == (k >= from and has_bit(group.members, k))
+    }
+
+    invariant (old updates).is_prefix_of(updates)
+    invariant are_latest(
+      updates[start..],
+      @history,
+      sequence,
+      id => group.has(id) and id % 64 < from,
+    )
+
+    id = Int(group.page) * page_size + masks.first_set_bit(rest)
+    if @slots.get(id) is some(slot) and slot.sequence > sequence {
+      updates.push(Update {
+        topic_id: u32(id),
+        sequence: slot.sequence,
+        value: slot.value,
+        level: level_of(@gates[id]),
+        previous_level: previous_level_of(@gates[id]),
+      })
+    }
+
+    spec from = masks.first_set_bit(rest) + 1
+    rest = masks.clear_first_set_bit(rest)
+  }
 }
