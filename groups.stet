@@ -18,3 +18,22 @@ pub fn Group.of(id: TopicId) -> Group {
 
   Group { page: id / page_size, members: 1 << (id % page_size) }
 }
+
+// Adds a group's topics to a set that has none of them, looking at the first `count` of its page.
+pub spec fn with_group(topics: SpecSet<TopicId>, group: Group, count: Int) -> SpecSet<TopicId> {
+  require 0 <= count <= 64, every id: TopicId { not (topics.has(id) and group.has(id)) }
+  decreases count
+  claim every id: TopicId {
+    result.has(id) == (topics.has(id) or group.has(id) and id % 64 < count)
+  }
+
+  claim result.size() == topics.size() + count_ones(group.members, count)
+
+  if count == 0 { return topics }
+  rest = with_group(topics, group, count - 1)
+  if has_bit(group.members, count - 1) {
+    rest.with_key(u32(group.page * 64 + count - 1))
+  } else {
+    rest
+  }
+}

@@ -7,9 +7,11 @@
 // were unread then are *owed*. The reader copies them in steps, and publishers run in between. One
 // that's about to replace an owed value copies it first.
 
+part proofs/mailboxes
+
 import ./groups { Group, Page }
 import ./tables { Table }
-import ./updates { Update }
+import ./updates { TopicId, Update }
 
 // Once more of a page's topics than this are unread, they're all marked, so that the rest of a
 // frame is quiet. The reader tells which of them really changed by their sequences.
@@ -66,6 +68,9 @@ pub type Mailbox<T: Plain> {
   pub readonly alarms: List<Update<T>>,
   pub readonly lost_alarms: Int = 0,
   pub readonly watches: List<Watch> = [],
+  // The same as a set, and each page's position in `watches`.
+  pub readonly topics: ProofOnly<SpecSet<TopicId>> = proof_only(SpecSet<TopicId>()),
+  pub readonly positions: ProofOnly<SpecMap<Page, u32>> = proof_only(SpecMap<Page, u32>()),
   watched_count: Size = 0,
   // The positions of the watches that have something unread.
   unread_watches: List<u32> = [],
@@ -83,6 +88,10 @@ pub type Mailbox<T: Plain> {
   // However much is posted, the queue holds no more than it was made with room for.
   claim @alarms.size <= @alarm_capacity
 
+  // However much is posted, its other lists have at most one item for each page that it watches.
+  claim @unread_watches.size <= @watches.size and @owed_watches.size <= @watches.size
+  claim @watched_count == @topics.size()
+
   // No alarm change is lost while there's room for it.
   claim @lost_alarms >= 0
   claim @lost_alarms == 0 or @alarms.size == @alarm_capacity
@@ -91,6 +100,16 @@ pub type Mailbox<T: Plain> {
   claim every watch in @watches {
     watch.unread & ~watch.members == 0 and watch.owed & ~watch.members == 0
   }
+
+  // The rest are for the proofs, and their words are in proofs/mailboxes.stet.
+  claim are_positions(@positions, @watches) and are_members(@topics, @positions, @watches)
+  claim every watch in @watches { watch.unread & watch.owed == 0 }
+  claim lists_unread(@unread_watches, @watches)
+  claim lists_owed(
+    @owed_watches,
+    if @is_cut { @visited_count } else { @owed_watches.size },
+    @watches,
+  )
 
   // Nothing changes the room that it has.
   claim every method { @alarm_capacity == old @alarm_capacity }
@@ -112,30 +131,63 @@ pub type Mailbox<T: Plain> {
     }
   }
 
+  claim every method except [watch] { identical(@topics, old @topics) }
+  claim every method except [add_watch] { identical(@positions, old @positions) }
+
+pub spec fn Mailbox.is_unread(self, id: TopicId) -> Bool {
+  has_bit(watch_of(@positions, @watches, id).unread, id % 64)
+}
+
+// The mailbox has to hear of this topic's next value, even if that's routine.
+pub spec fn Mailbox.awaits(self, id: TopicId) -> Bool { @topics.has(id) and not @is_unread(id) }
+
 pub fn Mailbox.new(alarm_capacity: Size) -> Mailbox<T> {
   claim result.alarm_capacity == alarm_capacity and result.watches.is_empty()
+  claim result.topics.is_empty() and result.positions.is_empty() and result.cut_sequence is none
 
   var mailbox = Mailbox<T> { alarm_capacity, alarms: [] }
   mailbox.alarms.reserve_exact(alarm_capacity)
   mailbox
 }
 
-pub fn Mailbox.has_unread(self) -> Bool { not @unread_watches.is_empty() }
+pub fn Mailbox.has_unread(self) -> Bool {
+  claim result == any watch in @watches { watch.unread != 0 }
+
+  not @unread_watches.is_empty()
+}
 
 // Adds an empty watch for a page that has none yet, and returns its position.
-pub fn Mailbox.add_watch(edit self, page: Page) -> u32 {
+internal fn Mailbox.add_watch(edit self, page: Page) -> u32 {
+  proved require not @positions.has(page)
+  claim identical(@positions, (old @positions).with_entry(page, result))
+  claim @watches == old @watches + [Watch { page }]
+  claim every id: TopicId { @is_unread(id) == (old self).is_unread(id) }
+
   @watches.push(Watch { page })
   @unread_watches.reserve(@watches.size - @unread_watches.size)
   @owed_watches.reserve(@watches.size - @owed_watches.size)
-  u32(@watches.size - 1)
+  at = u32(@watches.size - 1)
+  @positions = proof_only(@positions.with_entry(page, at))
+  at
 }
 
 pub fn Mailbox.watch(edit self, at: u32, members: u64, edit values: Table<T>) {
+  spec group = Group { page: (old @watches)[at].page, members }
+
   claim @watches[at].members == (old @watches)[at].members | members
   claim are_others_unchanged(old @watches, @watches, at)
+  claim every id: TopicId {
+    @topics.has(id) == ((old @topics).has(id) or group.has(id))
+      and @is_unread(id) == (old self).is_unread(id)
+      and values.is_armed(id)
+        == ((old values).is_armed(id) or group.has(id) and not (old @topics).has(id))
+  }
+
+  claim identical(values.history, old values.history)
 
   edit watch = @watches[at]
   added = members & ~watch.members
+  @topics = proof_only(groups.with_group(@topics, Group { page: watch.page, members: added }, 64))
   watch.members |= added
   @watched_count += added.count_ones()
   values.arm(Group { page: watch.page, members: added })
@@ -143,10 +195,12 @@ pub fn Mailbox.watch(edit self, at: u32, members: u64, edit values: Table<T>) {
 
 // Takes in an update of a topic in this watch's page, just before it's stored in the table. Any
 // topic that's armed or has an alarm change must come here.
-pub fn Mailbox.post(edit self, at: u32, update: Update<T>, values: Table<T>) {
+internal fn Mailbox.post(edit self, at: u32, update: Update<T>, values: Table<T>) {
   spec bit = Group.of(update.topic_id).members
   spec is_watched = (old @watches)[at].members & bit != 0
   spec is_alarm = is_watched and update.level != update.previous_level
+
+  proved require @positions.get(update.topic_id / 64) == at
 
   claim if is_watched {
     bit & ~@watches[at].unread == 0
@@ -154,6 +208,15 @@ pub fn Mailbox.post(edit self, at: u32, update: Update<T>, values: Table<T>) {
       and are_others_unchanged(old @watches, @watches, at)
   } else {
     identical(self, old self)
+  }
+
+  claim is_watched == @topics.has(update.topic_id)
+  claim every id: TopicId {
+    if (old self).is_unread(id) or is_watched and id == update.topic_id { @is_unread(id) }
+  }
+
+  claim every id: TopicId {
+    id / 64 == update.topic_id / 64 or @is_unread(id) == (old self).is_unread(id)
   }
 
   // An alarm change joins the end of the queue, or else it's counted. Other updates do neither.
@@ -171,6 +234,7 @@ pub fn Mailbox.post(edit self, at: u32, update: Update<T>, values: Table<T>) {
   watch.copy_owed(values, @delivered_sequence, edit @tray.latest)
   if watch.unread == 0 { @unread_watches.push(at) }
   watch.unread = marked(watch.unread, topic, watch.members)
+  proof few_positions(@unread_watches, @watches.size)
 
   if not update.is_alarm_change() { return }
   if @alarms.size < @alarm_capacity { @alarms.push(update) } else { @lost_alarms += 1 }
@@ -205,6 +269,10 @@ pub fn Mailbox.cut(edit self, edit tray: Tray<T>, edit values: Table<T>) {
 
   claim identical(@tray.alarms, old @alarms) and @tray.lost_alarms == old @lost_alarms
   claim @alarms.is_empty() and @lost_alarms == 0 and not @has_unread()
+  claim @is_cut and identical(values.history, old values.history)
+  claim every id: TopicId {
+    if (old values).is_armed(id) or (old self).is_unread(id) { values.is_armed(id) }
+  }
 
   tray.clear()
   swap(edit @tray, edit tray)
@@ -222,12 +290,35 @@ pub fn Mailbox.cut(edit self, edit tray: Tray<T>, edit values: Table<T>) {
     @delivered_sequence = 0
     @unread_watches.clear()
     for at, edit watch in @watches {
+      invariant @owed_watches.size == at and every k in 0..at { @owed_watches[k] == k }
+      invariant @watches.size == old @watches.size and every k, was in old @watches {
+        @watches[k] == if k < at { Watch { ..was, unread: was.members } } else { was }
+      }
+
       watch.unread = watch.members
       @owed_watches.push(u32(at))
     }
   }
 
-  for at in @owed_watches {
+  spec marked = @watches
+  prove lists_unread(@owed_watches, marked) or @delivered_sequence == 0
+  for done, at in @owed_watches {
+    invariant identical(values.history, old values.history)
+    invariant @watches.size == marked.size and every k, was in marked {
+      @watches[k]
+        == if (any j in 0..done { @owed_watches[j] == k }) {
+          Watch { ..was, unread: 0, owed: was.unread }
+        } else {
+          was
+        }
+    }
+
+    invariant every id: TopicId {
+      if (old values).is_armed(id) or has_bit(watch_of(@positions, @watches, id).owed, id % 64) {
+        values.is_armed(id)
+      }
+    }
+
     edit watch = @watches[at]
     watch.owed = replace(edit watch.unread, 0)
     values.arm(Group { page: watch.page, members: watch.owed })
@@ -240,8 +331,24 @@ pub fn Mailbox.cut(edit self, edit tray: Tray<T>, edit values: Table<T>) {
 
 // Copies owed values until about `budget` have been, and returns whether that was all of them.
 pub fn Mailbox.gather(edit self, values: Table<T>, budget: Int) -> Bool {
+  claim if result {
+    every watch in @watches { watch.owed == 0 }
+  }
+
+  claim @is_cut == old @is_cut
+  claim every id: TopicId { @is_unread(id) == (old self).is_unread(id) }
+
   var spent = 0
   while @visited_count < @owed_watches.size {
+    invariant lists_owed(
+      @owed_watches,
+      if @is_cut { @visited_count } else { @owed_watches.size },
+      @watches,
+    )
+    invariant @watches.size == old @watches.size and every k, was in old @watches {
+      @watches[k] == was or @watches[k] == Watch { ..was, owed: 0 }
+    }
+
     if spent >= budget { return false }
     edit watch = @watches[@owed_watches[@visited_count]]
     spent += if watch.owed == 0 { 1 } else { page_cost + watch.owed.count_ones() }
@@ -253,7 +360,9 @@ pub fn Mailbox.gather(edit self, values: Table<T>, budget: Int) -> Bool {
 }
 
 // Gives the reader its tray back, once everything has been gathered.
-pub fn Mailbox.hand_over(edit self, edit tray: Tray<T>) {
+internal fn Mailbox.hand_over(edit self, edit tray: Tray<T>) {
+  proved require @is_cut and every watch in @watches { watch.owed == 0 }
+  claim not @is_cut and @watches == old @watches
   claim identical(tray, old @tray)
 
   swap(edit @tray, edit tray)
