@@ -8,6 +8,10 @@ import ./updates { Level, TopicId, Update }
 // A topic's value at the end of a history, if it has had one.
 pub spec fn latest<T: Plain>(history: [Update<T>], id: TopicId) -> Update<T>? {
   decreases history.size
+  claim if result is some(update) { update.topic_id == id }
+  claim if result is some(update) {
+    any at in 0..history.size { identical(history[at], update) }
+  }
 
   if history.size == 0 { return none }
   last = history[history.size - 1]
@@ -52,6 +56,76 @@ pub spec fn are_latest<T: Plain>(
     }
 }
 
+// The alarm changes of some topics that came after the given sequence, oldest first.
+pub spec fn alarm_changes<T: Plain>(
+  history: [Update<T>],
+  topics: SpecSet<TopicId>,
+  after: Int,
+) -> [Update<T>] {
+  opaque
+  history.filter(
+    update => update.sequence > after
+      and topics.has(update.topic_id)
+      and update.level != update.previous_level
+  )
+}
+
+// Whether a queue has the oldest of these alarm changes that fit, and has counted the rest.
+pub spec fn is_queue_of<T: Plain>(
+  queue: [Update<T>],
+  lost_count: Int,
+  capacity: Int,
+  alarms: [Update<T>],
+) -> Bool {
+  queue.is_prefix_of(alarms)
+    and queue.size == min(alarms.size, capacity)
+    and lost_count == alarms.size - queue.size
+}
+
+// The instant that a delivery is of, and whom it's for.
+pub spec data Cut<T: Plain> {
+  history: List<Update<T>> = [],
+  // The history's size at the subscriber's cut before this one, if there was one.
+  since: Int? = none,
+  topics: SpecSet<TopicId> = SpecSet<TopicId>(),
+  alarm_capacity: Int = 0,
+}
+
+// The first delivery is a picture, and so is one whose alarm changes don't fit.
+pub spec fn Cut.is_picture(self) -> Bool {
+  if @since is some(since) {
+    alarm_changes(@history, @topics, since).size > @alarm_capacity
+  } else {
+    true
+  }
+}
+
+// A picture has every topic's value, and any other delivery those that are new since the last.
+pub spec fn Cut.skipped(self) -> Int {
+  if @is_picture() { 0 } else { @since else 0 }
+}
+
+// Whether a subscriber's next cut takes up just where this one left off. It can only have gained
+// topics that had no value yet.
+pub spec fn Cut.leads_to(self, next: Cut<T>) -> Bool {
+  next.since == @history.size
+    and @history.is_prefix_of(next.history)
+    and are_all_new(@topics, next.topics, @history)
+}
+
+pub spec fn are_all_new<T: Plain>(
+  before: SpecSet<TopicId>,
+  after: SpecSet<TopicId>,
+  history: [Update<T>],
+) -> Bool {
+  (every id: TopicId {
+    if before.has(id) { after.has(id) }
+  })
+    and every update in history {
+      before.has(update.topic_id) or not after.has(update.topic_id)
+    }
+}
+
 pub proof fn after_next<T: Plain>(history: [Update<T>], update: Update<T>) {
   claim is_history(history + [update]) == (is_history(history) and is_next(update, history))
   claim every id: TopicId {
@@ -60,4 +134,70 @@ pub proof fn after_next<T: Plain>(history: [Update<T>], update: Update<T>) {
       if update.topic_id == id { update } else { latest(history, id) },
     )
   }
+}
+
+pub proof fn latest_is_unchanged<T: Plain>(
+  earlier: [Update<T>],
+  history: [Update<T>],
+  id: TopicId,
+) {
+  require earlier.is_prefix_of(history)
+  require every at in earlier.size..history.size { history[at].topic_id != id }
+  decreases history.size
+  claim identical(latest(history, id), latest(earlier, id))
+
+  if history.size > earlier.size {
+    latest_is_unchanged(earlier, history[..history.size - 1], id)
+  }
+}
+
+pub proof fn alarms_after_next<T: Plain>(
+  history: [Update<T>],
+  update: Update<T>,
+  topics: SpecSet<TopicId>,
+  after: Int,
+) {
+  require update.sequence > after
+  claim identical(
+    alarm_changes(history + [update], topics, after),
+    if topics.has(update.topic_id) and update.level != update.previous_level {
+      alarm_changes(history, topics, after) + [update]
+    } else {
+      alarm_changes(history, topics, after)
+    },
+  )
+}
+
+pub proof fn alarms_are_unchanged<T: Plain>(
+  earlier: [Update<T>],
+  history: [Update<T>],
+  topics: SpecSet<TopicId>,
+  after: Int,
+) {
+  require earlier.is_prefix_of(history)
+  require every at in earlier.size..history.size {
+    not topics.has(history[at].topic_id) or history[at].level == history[at].previous_level
+  }
+
+  decreases history.size
+  claim identical(alarm_changes(history, topics, after), alarm_changes(earlier, topics, after))
+
+  if history.size > earlier.size {
+    alarms_are_unchanged(earlier, history[..history.size - 1], topics, after)
+  }
+}
+
+pub proof fn new_topics_have_no_alarms<T: Plain>(
+  history: [Update<T>],
+  before: SpecSet<TopicId>,
+  topics: SpecSet<TopicId>,
+  after: Int,
+) {
+  require are_all_new(before, topics, history)
+  claim identical(alarm_changes(history, topics, after), alarm_changes(history, before, after))
+}
+
+pub proof fn no_alarms_yet<T: Plain>(history: [Update<T>], topics: SpecSet<TopicId>) {
+  require is_history(history)
+  claim alarm_changes(history, topics, history.size).size == 0
 }

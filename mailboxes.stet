@@ -10,6 +10,9 @@
 part proofs/mailboxes
 
 import ./groups { Group, Page }
+import ./histories {
+  Cut, alarm_changes, are_all_new, are_latest, is_history, is_next, is_queue_of, latest,
+}
 import ./tables { Table }
 import ./updates { TopicId, Update }
 
@@ -27,6 +30,25 @@ pub type Tray<T: Plain> {
   pub readonly lost_alarms: Int = 0,
   // The latest update of each topic that has had one, even if that's an alarm change.
   pub readonly latest: List<Update<T>> = [],
+}
+
+// Whether the tray has just what the spec says that it should, for the instant of a cut.
+pub spec fn Tray.is_delivery_of(self, cut: Cut<T>) -> Bool {
+  @has_alarms_of(cut) and are_latest(@latest, cut.history, cut.skipped(), id => cut.topics.has(id))
+}
+
+// Alarm changes from before the opening picture aren't owed.
+pub spec fn Tray.has_alarms_of(self, cut: Cut<T>) -> Bool {
+  if cut.since is some(since) {
+    is_queue_of(
+      @alarms,
+      @lost_alarms,
+      cut.alarm_capacity,
+      alarm_changes(cut.history, cut.topics, since),
+    )
+  } else {
+    true
+  }
 }
 
 // Returns an empty tray. It gets room for values at its first cut.
@@ -76,6 +98,7 @@ pub type Mailbox<T: Plain> {
   unread_watches: List<u32> = [],
   // The table's last sequence at the last cut, or none before the first.
   pub readonly cut_sequence: Int? = none,
+  pub readonly last_cut: ProofOnly<Cut<T>> = proof_only(Cut<T> {}),
   // From a cut until it's handed over, this holds the reader's tray.
   pub readonly is_cut: Bool = false,
   tray: Tray<T> = Tray { alarms: [] },
@@ -90,7 +113,10 @@ pub type Mailbox<T: Plain> {
 
   // However much is posted, its other lists have at most one item for each page that it watches.
   claim @unread_watches.size <= @watches.size and @owed_watches.size <= @watches.size
+
+  // Nor does it hold more values than it watches names. It only has any during a delivery.
   claim @watched_count == @topics.size()
+  claim if @is_cut { @tray.latest.size <= @watched_count } else { @tray.latest.is_empty() }
 
   // No alarm change is lost while there's room for it.
   claim @lost_alarms >= 0
@@ -101,9 +127,25 @@ pub type Mailbox<T: Plain> {
     watch.unread & ~watch.members == 0 and watch.owed & ~watch.members == 0
   }
 
+  // While a delivery is gathered, its tray has what it should, apart from what's still owed.
+  claim if @is_cut {
+    @cut_sequence is not none
+      and @tray.has_alarms_of(@last_cut)
+      and @delivered_sequence == @last_cut.skipped()
+      and is_gathered(@tray.latest, @last_cut, @delivered_sequence, @positions, @watches)
+  }
+
   // The rest are for the proofs, and their words are in proofs/mailboxes.stet.
   claim are_positions(@positions, @watches) and are_members(@topics, @positions, @watches)
   claim every watch in @watches { watch.unread & watch.owed == 0 }
+  claim every id: TopicId {
+    if is_owed(@positions, @watches, id) { @last_cut.topics.has(id) }
+  }
+  claim if @cut_sequence is some(sequence) {
+    sequence == @last_cut.history.size
+      and are_all_new(@last_cut.topics, @topics, @last_cut.history)
+      and @last_cut.alarm_capacity == @alarm_capacity
+  }
   claim lists_unread(@unread_watches, @watches)
   claim lists_owed(
     @owed_watches,
@@ -120,7 +162,7 @@ pub type Mailbox<T: Plain> {
   }
 
   // Only posting and cutting change the queue.
-  claim every method except [post, cut] {
+  claim every method except [post, queue, cut] {
     identical(@alarms, old @alarms) and @lost_alarms == old @lost_alarms
   }
 
@@ -131,15 +173,41 @@ pub type Mailbox<T: Plain> {
     }
   }
 
+  claim every method except [cut] {
+    identical(@last_cut, old @last_cut) and @cut_sequence == old @cut_sequence
+  }
+  claim every method except [cut, hand_over] { @is_cut == old @is_cut }
   claim every method except [watch] { identical(@topics, old @topics) }
   claim every method except [add_watch] { identical(@positions, old @positions) }
 
 pub spec fn Mailbox.is_unread(self, id: TopicId) -> Bool {
+  opaque
   has_bit(watch_of(@positions, @watches, id).unread, id % 64)
 }
 
 // The mailbox has to hear of this topic's next value, even if that's routine.
 pub spec fn Mailbox.awaits(self, id: TopicId) -> Bool { @topics.has(id) and not @is_unread(id) }
+
+// Whether the mailbox has missed nothing since its last cut: each watched topic that has had a
+// value is unread, and each alarm change is queued or counted.
+pub spec fn Mailbox.follows(self, history: [Update<T>]) -> Bool {
+  opaque
+  since = @cut_sequence else return true
+  @last_cut.history.is_prefix_of(history)
+    and (every at in @last_cut.history.size..history.size { not @awaits(history[at].topic_id) })
+    and is_queue_of(@alarms, @lost_alarms, @alarm_capacity, alarm_changes(history, @topics, since))
+}
+
+// What a reader would get for a topic, if it read its changes now.
+pub spec fn Mailbox.unread_value(self, history: [Update<T>], id: TopicId) -> Update<T>? {
+  if @is_unread(id)
+      and latest(history, id) is some(update)
+      and update.sequence > (@cut_sequence else 0) {
+    update
+  } else {
+    none
+  }
+}
 
 pub fn Mailbox.new(alarm_capacity: Size) -> Mailbox<T> {
   claim result.alarm_capacity == alarm_capacity and result.watches.is_empty()
@@ -171,9 +239,14 @@ internal fn Mailbox.add_watch(edit self, page: Page) -> u32 {
   at
 }
 
-pub fn Mailbox.watch(edit self, at: u32, members: u64, edit values: Table<T>) {
+// After the first cut, only topics that have no value yet can be added.
+internal fn Mailbox.watch(edit self, at: u32, members: u64, edit values: Table<T>) {
   spec group = Group { page: (old @watches)[at].page, members }
 
+  proved require at < @watches.size and @follows(values.history)
+  proved require @cut_sequence is none
+    or every update in values.history { not group.has(update.topic_id) }
+  claim @follows(values.history)
   claim @watches[at].members == (old @watches)[at].members | members
   claim are_others_unchanged(old @watches, @watches, at)
   claim every id: TopicId {
@@ -191,6 +264,9 @@ pub fn Mailbox.watch(edit self, at: u32, members: u64, edit values: Table<T>) {
   watch.members |= added
   @watched_count += added.count_ones()
   values.arm(Group { page: watch.page, members: added })
+  proof if @cut_sequence is some(since) {
+    histories.new_topics_have_no_alarms(values.history, old @topics, @topics, since)
+  }
 }
 
 // Takes in an update of a topic in this watch's page, just before it's stored in the table. Any
@@ -201,6 +277,20 @@ internal fn Mailbox.post(edit self, at: u32, update: Update<T>, values: Table<T>
   spec is_alarm = is_watched and update.level != update.previous_level
 
   proved require @positions.get(update.topic_id / 64) == at
+  proved require @follows(values.history) and is_next(update, values.history)
+  claim @follows(values.history + [update])
+
+  // It replaces that name's unread value, and no other's.
+  claim @cut_sequence is none or every id: TopicId {
+    identical(
+      @unread_value(values.history + [update], id),
+      if is_watched and id == update.topic_id {
+        update
+      } else {
+        (old self).unread_value(values.history, id)
+      },
+    )
+  }
 
   claim if is_watched {
     bit & ~@watches[at].unread == 0
@@ -210,13 +300,8 @@ internal fn Mailbox.post(edit self, at: u32, update: Update<T>, values: Table<T>
     identical(self, old self)
   }
 
-  claim is_watched == @topics.has(update.topic_id)
   claim every id: TopicId {
-    if (old self).is_unread(id) or is_watched and id == update.topic_id { @is_unread(id) }
-  }
-
-  claim every id: TopicId {
-    id / 64 == update.topic_id / 64 or @is_unread(id) == (old self).is_unread(id)
+    if @awaits(id) { (old self).awaits(id) and id != update.topic_id }
   }
 
   // An alarm change joins the end of the queue, or else it's counted. Other updates do neither.
@@ -226,18 +311,46 @@ internal fn Mailbox.post(edit self, at: u32, update: Update<T>, values: Table<T>
     identical(@alarms, old @alarms) and @lost_alarms == old @lost_alarms + Int(is_alarm)
   }
 
+  spec before = self
   topic = Group.of(update.topic_id).members
-  edit watch = @watches[at]
-  if watch.members & topic == 0 { return }
-  prove topic & ~watch.members == 0 by bits
+  prove (@watches[at].members & topic != 0) == @topics.has(update.topic_id)
+  if @watches[at].members & topic == 0 {
+    proof has_heard(before, self, values.history, update)
+    return
+  }
 
-  watch.copy_owed(values, @delivered_sequence, edit @tray.latest)
+  @copy_owed(at, values)
+  @mark(at, update.topic_id)
+  if update.is_alarm_change() { @queue(update) }
+  proof has_heard(before, self, values.history, update)
+}
+
+inline fn Mailbox.queue(edit self, update: Update<T>) {
+  claim if old @alarms.size < @alarm_capacity {
+    identical(@alarms, old @alarms + [update]) and @lost_alarms == 0
+  } else {
+    identical(@alarms, old @alarms) and @lost_alarms == old @lost_alarms + 1
+  }
+
+  claim @watches == old @watches
+
+  if @alarms.size < @alarm_capacity { @alarms.push(update) } else { @lost_alarms += 1 }
+}
+
+inline fn Mailbox.mark(edit self, at: u32, id: TopicId) {
+  proved require @positions.get(id / 64) == at and @topics.has(id) and @watches[at].owed == 0
+  claim @is_unread(id) and are_others_unchanged(old @watches, @watches, at)
+  claim (Group.of(id).members | (old @watches)[at].unread) & ~@watches[at].unread == 0
+  claim every other: TopicId {
+    if (old self).is_unread(other) { @is_unread(other) }
+  }
+
+  topic = Group.of(id).members
+  edit watch = @watches[at]
+  prove topic & ~watch.members == 0
   if watch.unread == 0 { @unread_watches.push(at) }
   watch.unread = marked(watch.unread, topic, watch.members)
   proof few_positions(@unread_watches, @watches.size)
-
-  if not update.is_alarm_change() { return }
-  if @alarms.size < @alarm_capacity { @alarms.push(update) } else { @lost_alarms += 1 }
 }
 
 // Returns a watch's unread topics, with one more of its members among them.
@@ -249,30 +362,57 @@ fn marked(unread: u64, topic: u64, members: u64) -> u64 {
   if (unread | topic).count_ones() > most_marked_singly { members } else { unread | topic }
 }
 
-fn Watch.copy_owed<T: Plain>(
-  edit self,
-  values: Table<T>,
-  delivered_sequence: Size,
-  edit latest: List<Update<T>>,
-) {
-  claim self == Watch { ..old self, owed: 0 }
+inline fn Mailbox.copy_owed(edit self, at: u32, values: Table<T>) {
+  proved require at < @watches.size and @follows(values.history)
+  claim @follows(values.history)
+  claim @watches == (old @watches).with_item_at(at, Watch { ..(old @watches)[at], owed: 0 })
+  claim @owed_watches == old @owed_watches and @visited_count == old @visited_count
+  claim every id: TopicId { @is_unread(id) == (old self).is_unread(id) }
 
-  if @owed == 0 { return }
-  values.copy_newer(Group { page: @page, members: @owed }, delivered_sequence, edit latest)
-  @owed = 0
+  edit watch = @watches[at]
+  if watch.owed == 0 { return }
+  values.copy_newer(
+    Group { page: watch.page, members: watch.owed },
+    @delivered_sequence,
+    edit @tray.latest,
+  )
+  proof gathers_watch(old self, at, @tray.latest, values.history)
+  proof few_copies(@tray.latest, @topics)
+  watch.owed = 0
 }
 
 // Begins a delivery of all that's unread now, and borrows the reader's tray to put it in. The first
 // delivery is a picture, and so is one that lost alarm changes.
-pub fn Mailbox.cut(edit self, edit tray: Tray<T>, edit values: Table<T>) {
+internal fn Mailbox.cut(edit self, edit tray: Tray<T>, edit values: Table<T>) {
   require not @is_cut
+  proved require @follows(values.history)
 
+  claim @follows(values.history) and @cut_sequence == values.history.size
+  claim identical(@last_cut, Cut {
+    history: values.history,
+    since: old @cut_sequence,
+    topics: @topics,
+    alarm_capacity: @alarm_capacity,
+  })
+
+  claim old @cut_sequence is none or (old @last_cut).leads_to(@last_cut)
   claim identical(@tray.alarms, old @alarms) and @tray.lost_alarms == old @lost_alarms
   claim @alarms.is_empty() and @lost_alarms == 0 and not @has_unread()
   claim @is_cut and identical(values.history, old values.history)
   claim every id: TopicId {
     if (old values).is_armed(id) or (old self).is_unread(id) { values.is_armed(id) }
   }
+
+  proof unread_values_are_all(self, values.history)
+  proof histories.no_alarms_yet(values.history, @topics)
+  @last_cut = proof_only(
+    Cut {
+      history: values.history,
+      since: @cut_sequence,
+      topics: @topics,
+      alarm_capacity: @alarm_capacity,
+    }
+  )
 
   tray.clear()
   swap(edit @tray, edit tray)
@@ -300,28 +440,10 @@ pub fn Mailbox.cut(edit self, edit tray: Tray<T>, edit values: Table<T>) {
     }
   }
 
-  spec marked = @watches
-  prove lists_unread(@owed_watches, marked) or @delivered_sequence == 0
-  for done, at in @owed_watches {
-    invariant identical(values.history, old values.history)
-    invariant @watches.size == marked.size and every k, was in marked {
-      @watches[k]
-        == if (any j in 0..done { @owed_watches[j] == k }) {
-          Watch { ..was, unread: 0, owed: was.unread }
-        } else {
-          was
-        }
-    }
-
-    invariant every id: TopicId {
-      if (old values).is_armed(id) or has_bit(watch_of(@positions, @watches, id).owed, id % 64) {
-        values.is_armed(id)
-      }
-    }
-
-    edit watch = @watches[at]
-    watch.owed = replace(edit watch.unread, 0)
-    values.arm(Group { page: watch.page, members: watch.owed })
+  owe_unread(edit @watches, @owed_watches, edit values)
+  prove every id: TopicId {
+    is_owed(@positions, @watches, id)
+      == (@topics.has(id) and (@last_cut.is_picture() or (old self).is_unread(id)))
   }
 
   @cut_sequence = values.last_sequence
@@ -329,30 +451,72 @@ pub fn Mailbox.cut(edit self, edit tray: Tray<T>, edit values: Table<T>) {
   @is_cut = true
 }
 
+// Makes what's unread in the listed watches owed, and arms it.
+inline fn owe_unread<T: Plain>(edit watches: [Watch], listed: [u32], edit values: Table<T>) {
+  proved require are_distinct_below(listed, watches.size)
+  proved require every at, watch in watches {
+    watch.owed == 0 and (watch.unread == 0 or any k in 0..listed.size { listed[k] == at })
+  }
+
+  claim every at, was in old watches { watches[at] == Watch { ..was, unread: 0, owed: was.unread } }
+  claim identical(values.history, old values.history)
+  claim every id: TopicId {
+    if (old values).is_armed(id) { values.is_armed(id) }
+  }
+
+  claim every watch in watches {
+    every id: TopicId {
+      if (Group { page: watch.page, members: watch.owed }).has(id) { values.is_armed(id) }
+    }
+  }
+
+  for done, at in listed {
+    invariant identical(values.history, old values.history)
+    invariant every id: TopicId {
+      if (old values).is_armed(id) { values.is_armed(id) }
+    }
+
+    invariant every k, was in old watches {
+      watches[k]
+        == if (any j in 0..done { listed[j] == k }) {
+          Watch { ..was, unread: 0, owed: was.unread }
+        } else {
+          was
+        }
+    }
+
+    invariant every watch in watches {
+      every id: TopicId {
+        if (Group { page: watch.page, members: watch.owed }).has(id) { values.is_armed(id) }
+      }
+    }
+
+    edit watch = watches[at]
+    watch.owed = replace(edit watch.unread, 0)
+    values.arm(Group { page: watch.page, members: watch.owed })
+  }
+}
+
 // Copies owed values until about `budget` have been, and returns whether that was all of them.
-pub fn Mailbox.gather(edit self, values: Table<T>, budget: Int) -> Bool {
+internal fn Mailbox.gather(edit self, values: Table<T>, budget: Int) -> Bool {
+  proved require @is_cut and @follows(values.history)
+  claim @follows(values.history)
   claim if result {
     every watch in @watches { watch.owed == 0 }
   }
 
-  claim @is_cut == old @is_cut
   claim every id: TopicId { @is_unread(id) == (old self).is_unread(id) }
 
   var spent = 0
   while @visited_count < @owed_watches.size {
-    invariant lists_owed(
-      @owed_watches,
-      if @is_cut { @visited_count } else { @owed_watches.size },
-      @watches,
-    )
-    invariant @watches.size == old @watches.size and every k, was in old @watches {
-      @watches[k] == was or @watches[k] == Watch { ..was, owed: 0 }
-    }
+    invariant @follows(values.history)
+    invariant every id: TopicId { @is_unread(id) == (old self).is_unread(id) }
 
     if spent >= budget { return false }
-    edit watch = @watches[@owed_watches[@visited_count]]
-    spent += if watch.owed == 0 { 1 } else { page_cost + watch.owed.count_ones() }
-    watch.copy_owed(values, @delivered_sequence, edit @tray.latest)
+    at = @owed_watches[@visited_count]
+    owed = @watches[at].owed
+    spent += if owed == 0 { 1 } else { page_cost + owed.count_ones() }
+    @copy_owed(at, values)
     @visited_count += 1
   }
 
@@ -363,8 +527,9 @@ pub fn Mailbox.gather(edit self, values: Table<T>, budget: Int) -> Bool {
 internal fn Mailbox.hand_over(edit self, edit tray: Tray<T>) {
   proved require @is_cut and every watch in @watches { watch.owed == 0 }
   claim not @is_cut and @watches == old @watches
-  claim identical(tray, old @tray)
+  claim identical(tray, old @tray) and tray.is_delivery_of(@last_cut)
 
+  tray.clear()
   swap(edit @tray, edit tray)
   @is_cut = false
 }

@@ -44,6 +44,7 @@ spec fn value_in<T: Plain>(slots: [Slot<T>], gates: [Gate], id: TopicId) -> Upda
 }
 
 pub spec fn Table.is_armed(self, id: TopicId) -> Bool {
+  opaque
   id < @gates.size and @gates[id] & armed != 0
 }
 

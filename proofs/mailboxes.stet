@@ -53,3 +53,125 @@ proof fn few_positions(listed: [u32], limit: Int) {
 
   pigeonhole_in_range(listed, at => Int(at), 0, limit)
 }
+
+spec fn is_owed(positions: SpecMap<Page, u32>, watches: [Watch], id: TopicId) -> Bool {
+  has_bit(watch_of(positions, watches, id).owed, id % 64)
+}
+
+// These are all of a delivery's values that are no longer owed.
+spec fn is_gathered<T: Plain>(
+  copies: [Update<T>],
+  cut: Cut<T>,
+  skipped: Int,
+  positions: SpecMap<Page, u32>,
+  watches: [Watch],
+) -> Bool {
+  are_latest(
+    copies,
+    cut.history,
+    skipped,
+    id => cut.topics.has(id) and not is_owed(positions, watches, id),
+  )
+}
+
+// Copying what's owed of one watch takes a delivery that much further.
+proof fn gathers_watch<T: Plain>(
+  mailbox: Mailbox<T>,
+  at: Int,
+  copies: [Update<T>],
+  history: [Update<T>],
+) {
+  spec watch = mailbox.watches[at]
+  spec earlier = mailbox.tray.latest
+
+  require 0 <= at < mailbox.watches.size, mailbox.is_cut, mailbox.follows(history)
+  require earlier.is_prefix_of(copies)
+  require are_latest(
+    copies[earlier.size..],
+    history,
+    mailbox.delivered_sequence,
+    id => Group { page: watch.page, members: watch.owed }.has(id),
+  )
+
+  claim is_gathered(
+    copies,
+    mailbox.last_cut,
+    mailbox.delivered_sequence,
+    mailbox.positions,
+    mailbox.watches.with_item_at(at, Watch { ..watch, owed: 0 }),
+  )
+
+  owed_values_are_kept(mailbox, history)
+}
+
+// What a mailbox has to do about an update.
+proof fn has_heard<T: Plain>(
+  before: Mailbox<T>,
+  after: Mailbox<T>,
+  history: [Update<T>],
+  update: Update<T>,
+) {
+  spec is_watched = before.topics.has(update.topic_id)
+  spec is_alarm = is_watched and update.level != update.previous_level
+
+  require before.follows(history), is_history(history), is_next(update, history)
+  require identical(after.topics, before.topics), identical(after.last_cut, before.last_cut)
+  require after.cut_sequence == before.cut_sequence, after.alarm_capacity == before.alarm_capacity
+  require every id: TopicId {
+    if before.is_unread(id) or is_watched and id == update.topic_id { after.is_unread(id) }
+  }
+
+  require if is_alarm and before.alarms.size < before.alarm_capacity {
+    identical(after.alarms, before.alarms + [update]) and after.lost_alarms == 0
+  } else {
+    identical(after.alarms, before.alarms)
+      and after.lost_alarms == before.lost_alarms + Int(is_alarm)
+  }
+
+  claim after.follows(history + [update])
+  claim before.cut_sequence is none or every id: TopicId {
+    identical(
+      after.unread_value(history + [update], id),
+      if is_watched and id == update.topic_id { update } else { before.unread_value(history, id) },
+    )
+  }
+
+  histories.after_next(history, update)
+  unread_values_are_all(before, history)
+  if before.cut_sequence is some(since) {
+    histories.alarms_after_next(history, update, before.topics, since)
+  }
+}
+
+// A value that's owed is still the one from the cut.
+proof fn owed_values_are_kept<T: Plain>(mailbox: Mailbox<T>, history: [Update<T>]) {
+  require mailbox.follows(history)
+  claim every id: TopicId {
+    if is_owed(mailbox.positions, mailbox.watches, id) {
+      identical(latest(history, id), latest(mailbox.last_cut.history, id))
+    }
+  } by {
+    prove mailbox.is_cut and mailbox.awaits(id)
+    histories.latest_is_unchanged(mailbox.last_cut.history, history, id)
+  }
+}
+
+// A topic that isn't unread has had no value since the cut.
+proof fn unread_values_are_all<T: Plain>(mailbox: Mailbox<T>, history: [Update<T>]) {
+  require mailbox.follows(history), is_history(history)
+  claim every id: TopicId {
+    if mailbox.cut_sequence is some(since)
+        and mailbox.awaits(id)
+        and latest(history, id) is some(update) {
+      update.sequence <= since
+    }
+  }
+}
+
+proof fn few_copies<T: Plain>(copies: [Update<T>], topics: SpecSet<TopicId>) {
+  require copies.all_distinct(update => update.topic_id),
+    every update in copies { topics.has(update.topic_id) }
+  claim copies.size <= topics.size()
+
+  pigeonhole(copies, update => update.topic_id, topics.keys())
+}
