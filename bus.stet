@@ -23,9 +23,6 @@ pub unique port type Bus<T: Plain> {
   names_per_step: Int = 8192,
 }
 
-// What became of one of a reader's steps toward a delivery.
-internal type Collected = delivered | unfinished | ended
-
 // Returns a bus for values of type T, with room for max_names different names.
 pub fn Bus.new(max_names: NameCount) -> Bus<T> uses tasks {
   Bus {
@@ -107,32 +104,19 @@ internal fn Bus.detach(edit self, ticket: Ticket) -> Subscription<T> fails Probl
 
 // Returns true if there's something to read or the bus is closed, and otherwise asks for a wake.
 internal fn Bus.is_ready_or_wake(edit self, ticket: Ticket) -> Bool fails Problem {
-  edit subscription = @subscriptions.get(ticket) else fail Problem.wrong_bus
-  is_ready = @is_closed or subscription.mailbox.has_unread()
-  subscription.is_reader_waiting = not is_ready
-  is_ready
+  if not @subscriptions.has(ticket) { fail Problem.wrong_bus }
+  @subscriptions.is_ready_or_wake(ticket.seat, @is_closed)
 }
 
 // Takes one step toward the reader's next delivery, and the last step leaves that in its tray.
 internal fn Bus.collect(edit self, ticket: Ticket, edit tray: Tray<T>) -> Collected fails Problem {
-  if @subscriptions.get(ticket) is none { fail Problem.wrong_bus }
-  var budget = @names_per_step
-  if not @subscriptions.watch_branches(ticket, @directory, edit @values, edit budget) {
-    return :unfinished
-  }
-
-  edit subscription = @subscriptions.get(ticket) else fail Problem.wrong_bus
-  subscription.is_reader_waiting = false
-  edit mailbox = subscription.mailbox
-  if not mailbox.is_cut {
-    if @is_closed and mailbox.cut_sequence is not none and not mailbox.has_unread() {
-      return :ended
-    }
-
-    mailbox.cut(edit tray, edit @values)
-  }
-
-  if not mailbox.gather(@values, budget) { return :unfinished }
-  mailbox.hand_over(edit tray)
-  :delivered
+  if not @subscriptions.has(ticket) { fail Problem.wrong_bus }
+  @subscriptions.collect(
+    ticket.seat,
+    @directory,
+    edit tray,
+    edit @values,
+    @is_closed,
+    @names_per_step,
+  )
 }

@@ -113,6 +113,10 @@ pub spec fn Cut.leads_to(self, next: Cut<T>) -> Bool {
     and are_all_new(@topics, next.topics, @history)
 }
 
+pub spec fn Cut.comes_after(self, previous: Cut<T>?) -> Bool {
+  if previous is some(cut) { cut.leads_to(self) } else { @since is none }
+}
+
 pub spec fn are_all_new<T: Plain>(
   before: SpecSet<TopicId>,
   after: SpecSet<TopicId>,

@@ -229,7 +229,7 @@ internal fn Mailbox.add_watch(edit self, page: Page) -> u32 {
   proved require not @positions.has(page)
   claim identical(@positions, (old @positions).with_entry(page, result))
   claim @watches == old @watches + [Watch { page }]
-  claim every id: TopicId { @is_unread(id) == (old self).is_unread(id) }
+  claim @is_level_with(old self) and @has_unread() == (old self).has_unread()
 
   @watches.push(Watch { page })
   @unread_watches.reserve(@watches.size - @unread_watches.size)
@@ -246,7 +246,7 @@ internal fn Mailbox.watch(edit self, at: u32, members: u64, edit values: Table<T
   proved require at < @watches.size and @follows(values.history)
   proved require @cut_sequence is none
     or every update in values.history { not group.has(update.topic_id) }
-  claim @follows(values.history)
+  claim @follows(values.history) and @has_unread() == (old self).has_unread()
   claim @watches[at].members == (old @watches)[at].members | members
   claim are_others_unchanged(old @watches, @watches, at)
   claim every id: TopicId {
@@ -526,7 +526,7 @@ internal fn Mailbox.gather(edit self, values: Table<T>, budget: Int) -> Bool {
 // Gives the reader its tray back, once everything has been gathered.
 internal fn Mailbox.hand_over(edit self, edit tray: Tray<T>) {
   proved require @is_cut and every watch in @watches { watch.owed == 0 }
-  claim not @is_cut and @watches == old @watches
+  claim not @is_cut and @is_level_with(old self)
   claim identical(tray, old @tray) and tray.is_delivery_of(@last_cut)
 
   tray.clear()

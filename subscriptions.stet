@@ -1,9 +1,12 @@
 // A bus's subscriptions, and which of them watch each page of topics.
 
+part proofs/subscriptions
+
 import tasks
 import ./directories { Directory }
-import ./groups { Group, page_size }
-import ./mailboxes { Mailbox }
+import ./groups { Group, Page, page_size }
+import ./histories { Cut, is_next }
+import ./mailboxes { Mailbox, Tray }
 import ./names
 import ./tables { Table }
 import ./updates { TopicId, Update }
@@ -11,20 +14,67 @@ import ./updates { TopicId, Update }
 // Watching a group, or looking up a branch, costs about as much as copying this many values.
 const watch_cost = 24
 
+// What became of one of a reader's steps toward a delivery.
+pub type Collected = delivered | unfinished | ended
+
 // The bus's side of a Subscriber.
 pub type Subscription<T: Plain> {
   // This identifies the subscription, and its reader waits on it.
-  key: tasks.Notify,
-  pub is_reader_waiting: Bool = false,
-  pub mailbox: Mailbox<T>,
-  branches: Set<Text>,
+  pub readonly key: tasks.Notify,
+  // A bus numbers its subscriptions as they're added.
+  number: Int = 0,
+  pub readonly is_reader_waiting: Bool = false,
+  pub readonly mailbox: Mailbox<T>,
+  pub readonly branches: Set<Text>,
   // How far it has got in watching the names that were there before it: this many branches, and
   // this many groups of the next.
   watched_branch_count: Size = 0,
   watched_group_count: Size = 0,
+  pub readonly last_delivery: ProofOnly<Cut<T>?> = proof_only(none),
+}
+  // A reader is never left waiting while it has something to read.
+  claim not (@is_reader_waiting and @mailbox.has_unread())
+
+  // Nothing is delivered until all of its branches are watched.
+  claim @mailbox.cut_sequence is none or @watched_branch_count == @branches.size
+
+  // Each cut takes up where the last delivery left off.
+  claim if @mailbox.is_cut {
+    @mailbox.last_cut.comes_after(@last_delivery)
+  } else if @mailbox.cut_sequence is none {
+    @last_delivery is none
+  } else {
+    identical(@last_delivery, @mailbox.last_cut)
+  }
+
+// Whether its mailbox has missed nothing, and the quiet path can't take a value that it awaits.
+pub spec fn Subscription.follows(self, values: Table<T>) -> Bool {
+  @mailbox.follows(values.history) and every id: TopicId {
+    if @mailbox.awaits(id) { values.is_armed(id) }
+  }
+}
+
+// Whether it's still the same subscriber's, and has delivered nothing since.
+pub spec fn Subscription.continues(self, before: Subscription<T>) -> Bool {
+  @key == before.key
+    and identical(@branches, before.branches)
+    and @mailbox.alarm_capacity == before.mailbox.alarm_capacity
+    and identical(@last_delivery, before.last_delivery)
+    and @mailbox.is_cut == before.mailbox.is_cut
+    and identical(@mailbox.last_cut, before.mailbox.last_cut)
+}
+
+pub fn Subscription.is_new(self) -> Bool {
+  @mailbox.cut_sequence is none
+    and @mailbox.watches.is_empty()
+    and @watched_branch_count == 0
+    and @watched_group_count == 0
+    and not @is_reader_waiting
 }
 
 pub fn Subscription.new(branches: [Str], alarm_capacity: Size) -> Subscription<T> uses tasks {
+  claim result.is_new() and result.mailbox.alarm_capacity == alarm_capacity
+
   Subscription {
     key: tasks.Notify.new(),
     mailbox: Mailbox.new(alarm_capacity),
@@ -34,6 +84,8 @@ pub fn Subscription.new(branches: [Str], alarm_capacity: Size) -> Subscription<T
 
 // Returns about this many more of the groups that it should watch, all from one branch.
 fn Subscription.next_groups(edit self, directory: Directory, count: Size) -> List<Group> {
+  proved require @watched_branch_count != @branches.size
+
   branch = @branches.key_at(@watched_branch_count)
   rest = directory.topics_below(branch)[@watched_group_count..]
   var groups = copy rest.first_items(count)
@@ -49,115 +101,458 @@ fn Subscription.next_groups(edit self, directory: Directory, count: Size) -> Lis
 }
 
 // A wake costs far more than a post, so a reader gets one only if it's waiting, and only once.
-fn Subscription.wake(edit self) {
-  if replace(edit @is_reader_waiting, false) { @key.wake_all() }
+fn wake(edit is_reader_waiting: Bool, key: tasks.Notify) {
+  if replace(edit is_reader_waiting, false) { key.wake_all() }
+}
+
+// Returns the topics of the update's page that the mailbox still awaits.
+inline fn Subscription.post(edit self, at: u32, update: Update<T>, values: Table<T>) -> u64 {
+  proved require @mailbox.positions.get(update.topic_id / 64) == at
+  proved require @mailbox.follows(values.history) and is_next(update, values.history)
+  claim @has_heard(old self, update, values.history)
+  claim every id: TopicId {
+    if id / 64 == update.topic_id / 64 { has_bit(result, id % 64) == @mailbox.awaits(id) }
+  }
+
+  @mailbox.post(at, update, values)
+  if @mailbox.has_unread() { wake(edit @is_reader_waiting, @key) }
+  watch = @mailbox.watches[at]
+  watch.members & ~watch.unread
+}
+
+// Takes one step toward the reader's next delivery, and the last step leaves that in its tray.
+fn Subscription.collect(
+  edit self,
+  edit tray: Tray<T>,
+  edit values: Table<T>,
+  is_closed: Bool,
+  budget: Int,
+) -> Collected {
+  proved require @follows(values) and @watched_branch_count == @branches.size
+  claim @follows(values)
+    and values.is_armed_after(old values)
+    and @watches_as(old self)
+    and not @is_reader_waiting
+  claim @has_collected(old self, result, tray, values.history, is_closed)
+
+  @is_reader_waiting = false
+  if not @mailbox.is_cut {
+    if is_closed and @mailbox.cut_sequence is not none and not @mailbox.has_unread() {
+      return :ended
+    }
+
+    @mailbox.cut(edit tray, edit values)
+  }
+
+  if not @mailbox.gather(values, budget) { return :unfinished }
+  spec gathered = @mailbox
+  @mailbox.hand_over(edit tray)
+  proof mailboxes.level_follows(gathered, @mailbox, values.history)
+  @last_delivery = proof_only(@mailbox.last_cut)
+  :delivered
+}
+
+// What one step toward a delivery may do.
+pub spec fn Subscription.has_collected(
+  self,
+  before: Subscription<T>,
+  outcome: Collected,
+  tray: Tray<T>,
+  history: [Update<T>],
+  is_closed: Bool,
+) -> Bool {
+  // A cut is of the present, and of all that's watched. It then stays as it is.
+  cut = @mailbox.last_cut
+  is_cut_right = if before.mailbox.is_cut {
+    identical(cut, before.mailbox.last_cut)
+  } else {
+    identical(cut.history, history)
+      and identical(cut.topics, @mailbox.topics)
+      and cut.alarm_capacity == @mailbox.alarm_capacity
+  }
+
+  match outcome {
+    :delivered => is_cut_right
+      and tray.is_delivery_of(cut)
+      and cut.comes_after(before.last_delivery)
+      and identical(@last_delivery, cut)
+      and not @mailbox.is_cut
+    :unfinished => identical(@last_delivery, before.last_delivery)
+      and if @mailbox.is_cut { is_cut_right } else { not before.mailbox.is_cut }
+    :ended => is_closed
+      and @continues(before)
+      and @last_delivery is some(last)
+      and every at in last.history.size..history.size {
+        not @mailbox.topics.has(history[at].topic_id)
+      }
+  }
 }
 
 // Finds a subscription. Seats are used again, but keys never are.
 pub data Ticket { seat: Size, key: tasks.Notify }
 
 // A subscription that watches a page, and the position of that watch in its mailbox.
-data Watcher { ticket: Ticket, watch: u32 }
+data Watcher { seat: Size, number: Int, watch: u32 }
 
 pub type Subscriptions<T: Plain> {
-  seats: List<Subscription<T>?> = [],
+  pub readonly seats: List<Subscription<T>?> = [],
+  added_count: Int = 0,
   // Each page's watchers. Those that have left are dropped when the page is next visited, so that
   // leaving takes no time.
   watchers: List<List<Watcher>> = [],
 }
+  // However many have come and gone, a page has at most one watcher for each seat.
+  claim every page in @watchers { page.size <= @seats.size }
+
+  // Only adding makes a seat.
+  claim every method except [add] { @seats.size == old @seats.size }
+
+  // The rest are for the proofs, and their words are in proofs/subscriptions.stet.
+  claim every page, watchers in @watchers { are_watchers(watchers, page, @seats, @added_count) }
+  claim every seated in @seats {
+    if seated is some(subscription) {
+      subscription.number <= @added_count
+        and every page, _ in subscription.mailbox.positions { page < @watchers.size }
+    }
+  }
+
+pub spec fn Subscriptions.follow(self, values: Table<T>) -> Bool {
+  every seated in @seats {
+    if seated is some(subscription) { subscription.follows(values) }
+  }
+}
+
+// Whether every seat has the subscriber that it had before.
+pub spec fn Subscriptions.continue_from(self, before: Subscriptions<T>) -> Bool {
+  @continue_beside(before, -1)
+}
+
+pub spec fn Subscriptions.continue_beside(
+  self,
+  before: Subscriptions<T>,
+  changed_seat: Int,
+) -> Bool {
+  @seats.size >= before.seats.size and every seat, seated in @seats {
+    seat == changed_seat
+      or if before.seats.get(seat) is some(some(was)) {
+        seated is some(now) and now.continues(was)
+      } else {
+        seated is none
+      }
+  }
+}
+
+pub spec fn Subscriptions.has_waiting(self) -> Bool {
+  any seated in @seats {
+    seated is some(subscription) and subscription.is_reader_waiting
+  }
+}
 
 pub fn Subscriptions.new(max_names: Size) -> Subscriptions<T> {
+  claim result.seats.is_empty()
+
   var subscriptions = Subscriptions<T> {}
   subscriptions.watchers.reserve_exact(max_names.ceil_div(page_size))
   subscriptions
 }
 
-pub fn Subscriptions.add_page(edit self) { @watchers.push([]) }
+pub fn Subscriptions.add_page(edit self) {
+  claim identical(@seats, old @seats)
 
-pub fn Subscriptions.add(edit self, take subscription: Subscription<T>) -> Ticket {
+  @watchers.push([])
+}
+
+internal fn Subscriptions.add(edit self, take subscription: Subscription<T>) -> Ticket {
+  require subscription.is_new()
+  claim @has(result)
+    and @continue_beside(old self, result.seat)
+    and (old @seats).get(result.seat) is not some(some(_))
+  claim @seats[result.seat] is some(added) and added.is_new() and added.continues(subscription)
+  claim every seat, seated in @seats {
+    seat == result.seat or identical(seated, (old @seats)[seat])
+  }
+
+  // There's a new seat only if all are taken.
+  claim @seats.size == old @seats.size + Int(every seated in old @seats { seated is not none })
+
   seat = @seats.find_where(seated => seated is none) else @seats.size
   if seat == @seats.size { @seats.push(none) }
   ticket = Ticket { seat, key: subscription.key }
+  @added_count += 1
+  subscription.number = @added_count
   @seats[seat] = subscription
   ticket
 }
 
-pub fn Subscriptions.get(self, ticket: Ticket) -> edit Subscription<T>? {
-  find(edit @seats, ticket)
+pub fn Subscriptions.has(self, ticket: Ticket) -> Bool {
+  @seats.get(ticket.seat) is some(some(subscription)) and subscription.key == ticket.key
 }
 
-fn find<T: Plain>(seats: [Subscription<T>?], ticket: Ticket) -> edit Subscription<T>? {
-  if edit seats.get(ticket.seat) is some(some(subscription)) and subscription.key == ticket.key {
-    return subscription
-  }
+fn seated_at<T: Plain>(seats: [Subscription<T>?], seat: Size) -> edit Subscription<T> {
+  edit subscription = seats[seat] else panic("the ticket has been checked")
+  subscription
+}
 
-  none
+fn is_seated<T: Plain>(watcher: Watcher, seats: [Subscription<T>?]) -> Bool {
+  seats[watcher.seat] is some(subscription) and subscription.number == watcher.number
 }
 
 pub fn Subscriptions.remove(edit self, ticket: Ticket) -> Subscription<T>? {
-  if @get(ticket) is none { none } else { @seats[ticket.seat].take() }
+  claim (result is not none) == (old self).has(ticket)
+  claim identical(
+    @seats,
+    if result is none { old @seats } else { (old @seats).with_item_at(ticket.seat, none) },
+  )
+
+  if @has(ticket) { @seats[ticket.seat].take() } else { none }
+}
+
+// Returns true if there's something to read or the bus is closed, and otherwise asks for a wake.
+pub fn Subscriptions.is_ready_or_wake(edit self, seat: Size, is_closed: Bool) -> Bool {
+  claim differ_in_waiting(old @seats, @seats)
+  claim if is_closed and @has_waiting() { (old self).has_waiting() }
+  claim @seats[seat] is some(subscription)
+    and result == (is_closed or subscription.mailbox.has_unread())
+    and subscription.is_reader_waiting != result
+
+  edit subscription = seated_at(edit @seats, seat)
+  is_ready = is_closed or subscription.mailbox.has_unread()
+  subscription.is_reader_waiting = not is_ready
+  is_ready
 }
 
 pub fn Subscriptions.wake_all(edit self) {
-  for edit seated in @seats {
-    if edit seated is some(subscription) { subscription.wake() }
-  }
-}
+  claim differ_in_waiting(old @seats, @seats) and not @has_waiting()
 
-// Tells the mailboxes of an update that's about to be stored.
-pub fn Subscriptions.post(edit self, update: Update<T>, edit values: Table<T>) {
-  page = Group.of(update.topic_id).page
-  var awaited: u64 = 0
-  @watchers[page].retain(watcher => {
-    edit subscription = find(edit @seats, watcher.ticket) else return false
-    subscription.mailbox.post(watcher.watch, update, values)
-    if subscription.mailbox.has_unread() { subscription.wake() }
-    watch = subscription.mailbox.watches[watcher.watch]
-    awaited |= watch.members & ~watch.unread
-    true
-  })
+  for done, edit seated in @seats {
+    invariant differ_in_waiting(old @seats, @seats)
+    invariant every seat in 0..done {
+      if @seats[seat] is some(subscription) { not subscription.is_reader_waiting }
+    }
 
-  values.disarm(Group { page, members: ~awaited })
-}
-
-// Has each subscription watch a name that was just added, if it's in one of its branches.
-pub fn Subscriptions.watch_new_name(edit self, name: Str, id: TopicId, edit values: Table<T>) {
-  for seat in 0..@seats.size {
-    if @seats[seat] is some(subscription) and names.is_in_branches(name, subscription.branches) {
-      @watch(Ticket { seat, key: subscription.key }, Group.of(id), edit values)
+    if edit seated is some(subscription) {
+      wake(edit subscription.is_reader_waiting, subscription.key)
     }
   }
 }
 
+// Tells the mailboxes of an update that's about to be stored.
+internal fn Subscriptions.post(edit self, update: Update<T>, edit values: Table<T>) {
+  proved require @follow(values) and is_next(update, values.history)
+  claim identical(values.history, old values.history)
+  claim every seat, seated in @seats {
+    if (old @seats)[seat] is some(was) {
+      seated is some(now) and now.has_heard(was, update, values.history)
+    } else {
+      seated is none
+    }
+  }
+
+  // The page stays armed just where some mailbox awaits it.
+  claim every id: TopicId {
+    values.is_armed(id)
+      == ((old values).is_armed(id) and (id / 64 != update.topic_id / 64 or is_awaited(@seats, id)))
+  }
+
+  page = Group.of(update.topic_id).page
+  (awaited, has_any_left) = post_to_watchers(edit @seats, @watchers[page], update, values)
+  values.disarm(Group { page, members: ~awaited })
+  prove every other, watchers in @watchers { are_watchers(watchers, other, @seats, @added_count) }
+  if has_any_left { @drop_left(page) }
+}
+
+// Returns the topics of the update's page that some mailbox still awaits, and whether any of the
+// watchers has left.
+inline fn post_to_watchers<T: Plain>(
+  edit seats: [Subscription<T>?],
+  watchers: [Watcher],
+  update: Update<T>,
+  values: Table<T>,
+) -> (u64, Bool) {
+  proved require are_watchers(watchers, update.topic_id / 64, seats, Int.max_value())
+  proved require is_next(update, values.history)
+  proved require every seated in seats {
+    if seated is some(subscription) { subscription.mailbox.follows(values.history) }
+  }
+
+  claim every seat, seated in seats {
+    if (old seats)[seat] is some(was) {
+      seated is some(now) and now.has_heard(was, update, values.history)
+    } else {
+      seated is none
+    }
+  }
+
+  claim every id: TopicId {
+    if id / 64 == update.topic_id / 64 { has_bit(result.0, id % 64) == is_awaited(seats, id) }
+  }
+
+  var awaited: u64 = 0, has_any_left = false
+  for done, watcher in watchers {
+    invariant every seat, seated in seats {
+      if (any k in 0..done {
+        watchers[k].seat == seat and is_seated(watchers[k], old seats)
+      }) {
+        (old seats)[seat] is some(was)
+          and seated is some(now)
+          and now.has_heard(was, update, values.history)
+      } else {
+        identical(seated, (old seats)[seat])
+      }
+    }
+
+    invariant every id: TopicId {
+      if id / 64 == update.topic_id / 64 {
+        has_bit(awaited, id % 64) == any k in 0..done {
+          is_seated(watchers[k], old seats)
+            and seats[watchers[k].seat] is some(now)
+            and now.mailbox.awaits(id)
+        }
+      }
+    }
+
+    if edit seats[watcher.seat] is some(subscription) and subscription.number == watcher.number {
+      awaited |= subscription.post(watcher.watch, update, values)
+    } else {
+      has_any_left = true
+    }
+  }
+
+  prove every seated in old seats {
+    if seated is some(was) and not was.mailbox.positions.has(update.topic_id / 64) {
+      was.has_heard(was, update, values.history)
+    }
+  } by {
+    if seated is some(was) {
+      mailboxes.ignores_other_pages(was.mailbox, values.history, update)
+    }
+  }
+
+  (awaited, has_any_left)
+}
+
+inline fn Subscriptions.drop_left(edit self, page: Page) {
+  claim identical(@seats, old @seats)
+    and @watchers.size == old @watchers.size
+    and page < @watchers.size
+  claim every watcher in @watchers[page] { is_seated(watcher, @seats) }
+
+  @watchers[page].retain(watcher => is_seated(watcher, @seats))
+}
+
+// Has each subscription watch a name that was just added, if it's in one of its branches.
+internal fn Subscriptions.watch_new_name(edit self, name: Str, id: TopicId, edit values: Table<T>) {
+  proved require @follow(values) and every update in values.history { update.topic_id != id }
+  claim @follow(values) and values.is_armed_after(old values) and @continue_from(old self)
+  claim @has_waiting() == (old self).has_waiting()
+
+  for seat in 0..@seats.size {
+    invariant @follow(values) and values.is_armed_after(old values) and @continue_from(old self)
+    invariant @has_waiting() == (old self).has_waiting() and @seats.size == old @seats.size
+
+    if @seats[seat] is some(subscription) and names.is_in_branches(name, subscription.branches) {
+      @watch(seat, Group.of(id), edit values)
+    }
+  }
+}
+
+// Takes one step toward a reader's next delivery, and the last step leaves that in its tray.
+internal fn Subscriptions.collect(
+  edit self,
+  seat: Size,
+  directory: Directory,
+  edit tray: Tray<T>,
+  edit values: Table<T>,
+  is_closed: Bool,
+  step_size: Int,
+) -> Collected {
+  proved require @follow(values)
+  claim @follow(values) and values.is_armed_after(old values) and @continue_beside(old self, seat)
+  claim if @has_waiting() { (old self).has_waiting() }
+  claim (old @seats)[seat] is some(was)
+    and @seats[seat] is some(now)
+    and now.key == was.key
+    and identical(now.branches, was.branches)
+    and now.has_collected(was, result, tray, values.history, is_closed)
+
+  var budget = step_size
+  if not @watch_branches(seat, directory, edit values, edit budget) { return :unfinished }
+  seated_at(edit @seats, seat).collect(edit tray, edit values, is_closed, budget)
+}
+
 // Has a new subscription watch more of the names that were there before it, as far as the budget
 // allows. Returns whether it now watches them all.
-pub fn Subscriptions.watch_branches(
+fn Subscriptions.watch_branches(
   edit self,
-  ticket: Ticket,
+  seat: Size,
   directory: Directory,
   edit values: Table<T>,
   edit budget: Int,
 ) -> Bool {
+  proved require @follow(values)
+  claim @follow(values) and values.is_armed_after(old values) and @continue_from(old self)
+  claim @has_waiting() == (old self).has_waiting()
+  claim @seats[seat] is some(subscription)
+    and result == (subscription.watched_branch_count == subscription.branches.size)
+
   loop {
-    edit subscription = @get(ticket) else panic("the ticket has been checked")
+    invariant @follow(values) and values.is_armed_after(old values) and @continue_from(old self)
+    invariant @has_waiting() == (old self).has_waiting() and @seats.size == old @seats.size
+
+    edit subscription = seated_at(edit @seats, seat)
     if subscription.watched_branch_count == subscription.branches.size { return true }
     if budget <= 0 { return false }
 
     groups = subscription.next_groups(directory, budget.ceil_div(watch_cost))
     budget -= watch_cost * (1 + groups.size)
-    for group in groups { @watch(ticket, group, edit values) }
+    for group in groups {
+      invariant @follow(values) and values.is_armed_after(old values) and @continue_from(old self)
+      invariant @has_waiting() == (old self).has_waiting() and @seats.size == old @seats.size
+      invariant @seats[seat] is some(watching) and watching.mailbox.cut_sequence is none
+
+      @watch(seat, group, edit values)
+    }
   }
 }
 
-fn Subscriptions.watch(edit self, ticket: Ticket, group: Group, edit values: Table<T>) {
-  edit watchers = @watchers[group.page]
-  watchers.retain(watcher => find(@seats, watcher.ticket) is not none)
-  edit subscription = find(edit @seats, ticket) else panic("the ticket has been checked")
-  at = watchers.last_where(watcher => watcher.ticket == ticket)?.watch else {
-    added = subscription.mailbox.add_watch(group.page)
-    watchers.push(Watcher { ticket, watch: added })
-    added
+fn Subscriptions.watch(edit self, seat: Size, group: Group, edit values: Table<T>) {
+  proved require @follow(values)
+    and seat < @seats.size
+    and @seats[seat] is some(subscription)
+    and (subscription.mailbox.cut_sequence is none
+      or every update in values.history { not group.has(update.topic_id) })
+  claim @follow(values) and values.is_armed_after(old values)
+  claim (old @seats)[seat] is some(was)
+    and @seats[seat] is some(now)
+    and now.has_gained(was, id => group.has(id))
+  claim every other, seated in @seats { other == seat or identical(seated, (old @seats)[other]) }
+
+  at = @watch_page(seat, group.page)
+  proof if (old @seats)[seat] is some(was) and @seats[seat] is some(now) {
+    mailboxes.level_follows(was.mailbox, now.mailbox, values.history)
   }
 
-  subscription.mailbox.watch(at, group.members, edit values)
+  seated_at(edit @seats, seat).mailbox.watch(at, group.members, edit values)
+}
+
+// Returns the position of a subscription's watch of a page, and adds that if it has none.
+inline fn Subscriptions.watch_page(edit self, seat: Size, page: Page) -> u32 {
+  proved require seat < @seats.size and @seats[seat] is not none
+  claim (old @seats)[seat] is some(was)
+    and @seats[seat] is some(now)
+    and now.has_gained(was, _ => false)
+    and now.mailbox.positions.get(page) == result
+    and now.mailbox.is_level_with(was.mailbox)
+  claim every other, seated in @seats { other == seat or identical(seated, (old @seats)[other]) }
+
+  @drop_left(page)
+  if @watchers[page].last_where(watcher => watcher.seat == seat) is some(watcher) {
+    return watcher.watch
+  }
+
+  edit subscription = seated_at(edit @seats, seat)
+  at = subscription.mailbox.add_watch(page)
+  @watchers[page].push(Watcher { seat, number: subscription.number, watch: at })
+  proof pigeonhole_in_range(@watchers[page], watcher => watcher.seat, 0, @seats.size)
+  at
 }

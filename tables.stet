@@ -66,6 +66,13 @@ pub fn Table.add_page(edit self) {
   @gates.grow_by(page_size, gate_of(:normal, :normal))
 }
 
+// Nothing has been stored since, and nothing disarmed.
+pub spec fn Table.is_armed_after(self, before: Table<T>) -> Bool {
+  identical(@history, before.history) and every id: TopicId {
+    if before.is_armed(id) { @is_armed(id) }
+  }
+}
+
 // The topic isn't armed, and neither this value nor the one before it is an alarm change.
 pub spec fn Table.is_quiet(self, id: TopicId, level: Level) -> Bool {
   not @is_armed(id)

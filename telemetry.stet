@@ -9,7 +9,7 @@ import ./directories { Directory }
 import ./groups
 import ./mailboxes { Tray }
 import ./names
-import ./subscriptions { Subscription, Subscriptions, Ticket }
+import ./subscriptions { Collected, Subscription, Subscriptions, Ticket }
 import ./tables { Table }
 import ./updates
 

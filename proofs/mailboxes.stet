@@ -175,3 +175,49 @@ proof fn few_copies<T: Plain>(copies: [Update<T>], topics: SpecSet<TopicId>) {
 
   pigeonhole(copies, update => update.topic_id, topics.keys())
 }
+
+// Whether it has heard just what another mailbox has.
+pub spec fn Mailbox.is_level_with(self, other: Mailbox<T>) -> Bool {
+  identical(@topics, other.topics)
+    and @cut_sequence == other.cut_sequence
+    and identical(@last_cut, other.last_cut)
+    and identical(@alarms, other.alarms)
+    and @lost_alarms == other.lost_alarms
+    and @alarm_capacity == other.alarm_capacity
+    and every id: TopicId { @is_unread(id) == other.is_unread(id) }
+}
+
+pub proof fn level_follows<T: Plain>(before: Mailbox<T>, after: Mailbox<T>, history: [Update<T>]) {
+  require after.is_level_with(before), before.follows(history)
+  claim after.follows(history)
+}
+
+pub proof fn ignores_other_pages<T: Plain>(
+  mailbox: Mailbox<T>,
+  history: [Update<T>],
+  update: Update<T>,
+) {
+  require mailbox.follows(history), is_history(history), is_next(update, history)
+  require not mailbox.positions.has(update.topic_id / 64)
+  claim mailbox.follows(history + [update]) and not mailbox.topics.has(update.topic_id)
+
+  has_heard(mailbox, mailbox, history, update)
+}
+
+// A mailbox needn't hear of routine values that it doesn't await.
+pub proof fn ignores_quiet_values<T: Plain>(
+  mailbox: Mailbox<T>,
+  earlier: [Update<T>],
+  history: [Update<T>],
+) {
+  require mailbox.follows(earlier), earlier.is_prefix_of(history)
+  require every at in earlier.size..history.size {
+    history[at].level == history[at].previous_level and not mailbox.awaits(history[at].topic_id)
+  }
+
+  claim mailbox.follows(history)
+
+  if mailbox.cut_sequence is some(since) {
+    histories.alarms_are_unchanged(earlier, history, mailbox.topics, since)
+  }
+}
