@@ -22,6 +22,37 @@ pub unique port type Bus<T: Plain> {
   // About how many values a reader copies before publishers get the lock back.
   names_per_step: Int = 8192,
 }
+  // No mailbox has missed a value or an alarm change, and none will by the quiet path.
+  claim @subscriptions.follow(@values)
+
+  // No reader is left waiting on a closed bus.
+  claim not (@is_closed and @subscriptions.has_waiting())
+
+  // A name that's added later has had no value.
+  claim @values.end() <= @directory.count()
+
+  // Only publishing changes the history.
+  claim every method except [publish, publish_all, post] {
+    identical(@values.history, old @values.history)
+  }
+
+  // Only a subscriber's own calls change what it has been given, or the instant that it's reading.
+  claim every method except [attach, detach, collect] {
+    @subscriptions.continue_from(old @subscriptions)
+  }
+
+// Whether the history has gained just these values, in order.
+spec fn Bus.has_published(self, before: Bus<T>, samples: [Sample<T>]) -> Bool {
+  start = before.values.history.size
+  before.values.history.is_prefix_of(@values.history)
+    and @values.history.size == start + samples.size
+    and every at, sample in samples {
+      tables.is_update_of(
+        @values.history[start + at],
+        (sample.topic.id, sample.value, sample.level),
+      )
+    }
+}
 
 // Returns a bus for values of type T, with room for max_names different names.
 pub fn Bus.new(max_names: NameCount) -> Bus<T> uses tasks {
@@ -59,21 +90,40 @@ pub fn Bus.name_of(self, id: TopicId) -> Text? { @directory.name_of(id) }
 
 // Posts a value. It's an alarm change if its level differs from the topic's last one.
 pub fn Bus.publish(edit self, topic: Topic, value: T, level: Level) fails Problem uses tasks {
+  claim fails == (old @is_closed or topic.bus_key != old @key)
+  claim if succeeds {
+    @has_published(old self, [Sample { topic, value, level }])
+  } else {
+    identical(self, old self)
+  }
+
+  // A quiet value visits no mailbox.
+  claim if (old @values).is_quiet(topic.id, level) { Bus.post never called }
+
   if @is_closed { fail :closed }
   if topic.bus_key != @key { fail :wrong_bus }
 
-  if not @values.store_if_quiet(topic.id, value, level) { @post(topic.id, value, level) }
+  if not @values.store_if_quiet(topic.id, value, level) { return @post(topic.id, value, level) }
+  proof subscriptions.ignore_quiet_values(@subscriptions, old @values, @values)
 }
 
 // Posts several values in order, such as a frame from a satellite. No delivery has just a part of
 // them, and the bus is locked only once, which is much quicker when threads compete for it.
 pub fn Bus.publish_all(edit self, samples: [Sample<T>]) fails Problem uses tasks {
+  claim fails == (old @is_closed or samples.any(sample => sample.topic.bus_key != old @key))
+  claim if succeeds { @has_published(old self, samples) } else { identical(self, old self) }
+
   if @is_closed { fail :closed }
   if samples.any(sample => sample.topic.bus_key != @key) { fail :wrong_bus }
 
   var at = 0
   loop {
+    invariant 0 <= at <= samples.size and @has_published(old self, samples[..at])
+    invariant @subscriptions.continue_from(old @subscriptions)
+
+    spec before = @values
     at += @values.store_while_quiet(samples[at..], s => (s.topic.id, s.value, s.level))
+    proof subscriptions.ignore_quiet_values(@subscriptions, before, @values)
     sample = samples.get(at) else return
     @post(sample.topic.id, sample.value, sample.level)
     at += 1
@@ -82,6 +132,18 @@ pub fn Bus.publish_all(edit self, samples: [Sample<T>]) fails Problem uses tasks
 
 // Publishes a value that mailboxes may have to hear of.
 fn Bus.post(edit self, id: TopicId, value: T, level: Level) {
+  require id < @directory.count()
+  claim (old @values.history).is_prefix_of(@values.history)
+    and @values.history.size == old @values.history.size + 1
+  claim tables.is_update_of(@values.history[old @values.history.size], (id, value, level))
+
+  // Afterward, the topic's page is armed only where a mailbox awaits a value.
+  claim every other: TopicId {
+    if other / 64 == id / 64 and @values.is_armed(other) {
+      subscriptions.is_awaited(@subscriptions.seats, other)
+    }
+  }
+
   update = @values.next_update(id, value, level)
   @subscriptions.post(update, edit @values)
   @values.store(update)
@@ -94,11 +156,26 @@ pub fn Bus.close(edit self) uses tasks {
 }
 
 internal fn Bus.attach(edit self, take subscription: Subscription<T>) -> Ticket {
+  claim @subscriptions.has(result)
+    and (old @subscriptions.seats).get(result.seat) is not some(some(_))
+  claim @subscriptions.continue_beside(old @subscriptions, result.seat)
+  claim @subscriptions.seats[result.seat] is some(added)
+    and added.continues(subscription)
+    and added.last_delivery is none
+
   @subscriptions.add(subscription)
 }
 
 // Returns the subscription, so that its memory is freed after the lock is released.
 internal fn Bus.detach(edit self, ticket: Ticket) -> Subscription<T> fails Problem {
+  claim succeeds == (old @subscriptions).has(ticket)
+  claim if succeeds {
+    @subscriptions.seats[ticket.seat] is none
+      and @subscriptions.continue_beside(old @subscriptions, ticket.seat)
+  } else {
+    identical(self, old self)
+  }
+
   @subscriptions.remove(ticket) else fail Problem.wrong_bus
 }
 
@@ -110,6 +187,18 @@ internal fn Bus.is_ready_or_wake(edit self, ticket: Ticket) -> Bool fails Proble
 
 // Takes one step toward the reader's next delivery, and the last step leaves that in its tray.
 internal fn Bus.collect(edit self, ticket: Ticket, edit tray: Tray<T>) -> Collected fails Problem {
+  claim succeeds == (old @subscriptions).has(ticket)
+  claim if succeeds {
+    (old @subscriptions.seats)[ticket.seat] is some(before)
+      and @subscriptions.seats[ticket.seat] is some(after)
+      and after.key == before.key
+      and identical(after.branches, before.branches)
+      and after.has_collected(before, result, tray, @values.history, @is_closed)
+      and @subscriptions.continue_beside(old @subscriptions, ticket.seat)
+  } else {
+    identical(self, old self)
+  }
+
   if not @subscriptions.has(ticket) { fail Problem.wrong_bus }
   @subscriptions.collect(
     ticket.seat,

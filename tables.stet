@@ -27,6 +27,9 @@ pub type Table<T: Plain> {
     identical(value_in(@slots, @gates, id), latest(@history, id))
   }
 
+  claim every update in @history { update.topic_id < @slots.size }
+  claim every method except [store] { @slots.size == old @slots.size }
+
   // A topic starts out normal.
   claim every id: TopicId {
     id >= @gates.size or value_in(@slots, @gates, id) is not none or @gates[id] & ~armed == 0
@@ -43,13 +46,16 @@ spec fn value_in<T: Plain>(slots: [Slot<T>], gates: [Gate], id: TopicId) -> Upda
   }
 }
 
+// No topic from this one on has had a value.
+pub spec fn Table.end(self) -> Int { @slots.size }
+
 pub spec fn Table.is_armed(self, id: TopicId) -> Bool {
   opaque
   id < @gates.size and @gates[id] & armed != 0
 }
 
 pub fn Table.new(max_names: Size) -> Table<T> {
-  claim result.history.is_empty()
+  claim result.history.is_empty() and result.end() == 0
 
   var new = Table<T> {}
 
@@ -145,6 +151,7 @@ pub inline fn Table.store_while_quiet<T: Plain, Item: Plain>(
   var sequence = @last_sequence
   for done, item in items {
     invariant sequence == history.size and sequence == old @history.size + done
+    invariant every update in history { update.topic_id < slots.size }
     invariant is_history(history) and (old @history).is_prefix_of(history)
     invariant every id: TopicId { identical(value_in(slots, gates, id), latest(history, id)) }
     invariant every id: TopicId {
@@ -191,6 +198,7 @@ pub fn Table.next_update(self, id: TopicId, value: T, level: Level) -> Update<T>
 internal fn Table.store(edit self, update: Update<T>) {
   proved require is_next(update, @history)
   claim identical(@history, old @history + [update])
+  claim @end() == max((old self).end(), update.topic_id + 1)
   claim every id: TopicId {
     @is_armed(id) == (id != update.topic_id and (old self).is_armed(id))
   }

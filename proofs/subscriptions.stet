@@ -94,3 +94,21 @@ pub spec fn Subscription.has_gained(
       @mailbox.topics.has(id) == (before.mailbox.topics.has(id) or is_added(id))
     }
 }
+
+pub proof fn ignore_quiet_values<T: Plain>(
+  subscriptions: Subscriptions<T>,
+  before: Table<T>,
+  after: Table<T>,
+) {
+  require subscriptions.follow(before), after.is_quietly_after(before)
+  claim subscriptions.follow(after)
+
+  prove every id: TopicId { after.is_armed(id) == before.is_armed(id) }
+  prove every seated in subscriptions.seats {
+    if seated is some(subscription) { subscription.mailbox.follows(after.history) }
+  } by {
+    if seated is some(subscription) {
+      mailboxes.ignores_quiet_values(subscription.mailbox, before.history, after.history)
+    }
+  }
+}
