@@ -17,7 +17,7 @@ test "links of small numbers, which are the usual kind, are spread over the buck
   var sizes = Map<Size, Int>()
   for at, entry in links.entries {
     expect links.position_of(entry.link) == u32(at)
-    sizes.increment(links.bucket_of(entry.link))
+    sizes.increment(bucket_of(entry.link, links.chains.size))
   }
 
   expect sizes.all((_, size) => size <= 12)
