@@ -29,12 +29,15 @@ pub unique port type Bus<T: Plain> {
   claim not (@is_closed and @subscriptions.has_waiting())
 
   // A name that's added later has had no value.
-  claim @values.end() <= @directory.count()
+  claim @values.end() <= @directory.names.size and @directory.is_settled()
 
   // Only publishing changes the history.
   claim every method except [publish, publish_all, post] {
     identical(@values.history, old @values.history)
   }
+
+  // A topic's name never changes.
+  claim every method { (old @directory.names).is_prefix_of(@directory.names) }
 
   // Only a subscriber's own calls change what it has been given, or the instant that it's reading.
   claim every method except [attach, detach, collect] {
@@ -67,11 +70,29 @@ pub fn Bus.new(max_names: NameCount) -> Bus<T> uses tasks {
 
 // Returns the topic for a name such as "sat1/power/battery", and adds the name if it's new.
 pub fn Bus.register(edit self, name: Str) -> Topic fails Problem {
+  claim if succeeds {
+    @directory.names.get(result.id) == name.bytes and result.bus_key == @key
+  } else {
+    identical(self, old self)
+  }
+
+  claim fails
+    == (not (old @directory.names).has(name.bytes)
+      and (not names.is_name(name) or old @directory.names.size >= old @max_names))
+
   id = @directory.id_of(name) else @add_name(name)
   Topic { id, bus_key: @key }
 }
 
 fn Bus.add_name(edit self, name: Str) -> TopicId {
+  proved require not @directory.names.has(name.bytes)
+  claim fails == (not names.is_name(name) or old @directory.names.size >= old @max_names)
+  claim if succeeds {
+    @directory.names == old @directory.names + [name.bytes] and result == old @directory.names.size
+  } else {
+    identical(self, old self)
+  }
+
   if not names.is_name(name) { fail Problem.invalid_name(name) }
   if @directory.count() >= @max_names { fail Problem.too_many_names(@max_names) }
 

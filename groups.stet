@@ -14,7 +14,7 @@ pub spec fn Group.has(self, id: Int) -> Bool { id / 64 == @page and has_bit(@mem
 // Returns the group that has only this topic.
 pub fn Group.of(id: TopicId) -> Group {
   claim result.page == id / 64 and result.members == u64(1) << (id % 64)
-  claim every other: TopicId { result.has(other) == (other == id) }
+  claim every other: Int { result.has(other) == (other == id) }
 
   Group { page: id / page_size, members: 1 << (id % page_size) }
 }
@@ -36,4 +36,8 @@ pub spec fn with_group(topics: SpecSet<TopicId>, group: Group, count: Int) -> Sp
   } else {
     rest
   }
+}
+
+pub spec fn any_has(groups: [Group], id: Int) -> Bool {
+  any group in groups { group.has(id) }
 }

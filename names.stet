@@ -8,6 +8,15 @@ pub fn is_name(text: Str) -> Bool { text.split(separator).all(part => not part.i
 // A branch is a name, which stands for itself and all that's below it, or "" for every name.
 pub fn is_branch(text: Str) -> Bool { text.is_empty() or is_name(text) }
 
+pub spec fn is_below(name: [u8], branch: [u8]) -> Bool {
+  branch.size == 0 or name.starts_with(branch + ['/'])
+}
+
+// A branch has its own name, and those below it.
+pub spec fn is_in_branch(name: [u8], branch: [u8]) -> Bool {
+  name == branch or is_below(name, branch)
+}
+
 // Returns whether a name is in one of the branches. It looks up the name's ancestors, so it takes
 // no longer for a subscriber that has chosen thousands of branches.
 pub fn is_in_branches(name: Str, branches: Set<Text>) -> Bool {
