@@ -25,6 +25,9 @@ pub unique port type Bus<T: Plain> {
   // No mailbox has missed a value or an alarm change, and none will by the quiet path.
   claim @subscriptions.follow(@values)
 
+  // A subscriber watches the names in its branches, whenever they were added, and no others.
+  claim @subscriptions.watch_their_branches(@directory)
+
   // No reader is left waiting on a closed bus.
   claim not (@is_closed and @subscriptions.has_waiting())
 
@@ -103,6 +106,19 @@ fn Bus.add_name(edit self, name: Str) -> TopicId {
   }
 
   @subscriptions.watch_new_name(name, id, edit @values)
+  prove every seat, seated in @subscriptions.seats {
+    if seated is some(subscription) { subscription.watches_its_branches(@directory) }
+  } by {
+    subscriptions.follows_new_name(
+      (old @subscriptions.seats)[seat],
+      seated,
+      old @directory,
+      @directory,
+      name.bytes,
+      id,
+    )
+  }
+
   id
 }
 
@@ -218,6 +234,23 @@ internal fn Bus.collect(edit self, ticket: Ticket, edit tray: Tray<T>) -> Collec
       and @subscriptions.continue_beside(old @subscriptions, ticket.seat)
   } else {
     identical(self, old self)
+  }
+
+  // A delivery is of just the names in the subscriber's branches.
+  claim if succeeds and result is :delivered {
+    @subscriptions.seats[ticket.seat] is some(after)
+      and after.last_delivery is some(cut)
+      and cut.history.is_prefix_of(@values.history)
+      and every update in cut.history {
+        @directory.names.get(update.topic_id) is some(name)
+          and cut.topics.has(update.topic_id) == names.is_chosen(name, after.branches)
+      }
+  } by {
+    if succeeds
+        and @subscriptions.seats[ticket.seat] is some(after)
+        and after.mailbox.cut_sequence is not none {
+      subscriptions.watches_all(after, @directory)
+    }
   }
 
   if not @subscriptions.has(ticket) { fail Problem.wrong_bus }

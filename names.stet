@@ -24,10 +24,17 @@ pub fn is_in_branches(name: Str, branches: Set<Text>) -> Bool {
     branch == "" or name == branch or name.bytes.starts_with(branch.bytes + ['/'])
   }
 
+  claim result == is_chosen(name.bytes, branches)
+
   if branches.has("") or branches.has(name) { return true }
   for at, byte in name.bytes {
     if byte == separator and branches.has(name[..at]) { return true }
   }
 
   false
+}
+
+pub spec fn is_chosen(name: [u8], branches: Set<Text>) -> Bool {
+  opaque
+  any branch in branches { is_in_branch(name, branch.bytes) }
 }

@@ -4,7 +4,7 @@ part proofs/subscriptions
 
 import tasks
 import ./directories { Directory }
-import ./groups { Group, Page, page_size }
+import ./groups { Group, Page, any_has, page_size }
 import ./histories { Cut, is_next }
 import ./mailboxes { Mailbox, Tray }
 import ./names
@@ -74,6 +74,9 @@ pub fn Subscription.is_new(self) -> Bool {
 
 pub fn Subscription.new(branches: [Str], alarm_capacity: Size) -> Subscription<T> uses tasks {
   claim result.is_new() and result.mailbox.alarm_capacity == alarm_capacity
+  claim every branch: Text {
+    result.branches.has(branch) == any chosen in branches { chosen == branch }
+  }
 
   Subscription {
     key: tasks.Notify.new(),
@@ -85,6 +88,7 @@ pub fn Subscription.new(branches: [Str], alarm_capacity: Size) -> Subscription<T
 // Returns about this many more of the groups that it should watch, all from one branch.
 fn Subscription.next_groups(edit self, directory: Directory, count: Size) -> List<Group> {
   proved require @watched_branch_count != @branches.size
+  claim @has_stepped(old self, result, directory)
 
   branch = @branches.key_at(@watched_branch_count)
   rest = directory.topics_below(branch)[@watched_group_count..]
@@ -239,6 +243,13 @@ pub spec fn Subscriptions.continue_beside(
       } else {
         seated is none
       }
+  }
+}
+
+// Whether each subscription watches just the names in its branches, as far as it has got.
+pub spec fn Subscriptions.watch_their_branches(self, directory: Directory) -> Bool {
+  every seated in @seats {
+    if seated is some(subscription) { subscription.watches_its_branches(directory) }
   }
 }
 
@@ -445,10 +456,20 @@ internal fn Subscriptions.watch_new_name(edit self, name: Str, id: TopicId, edit
   proved require @follow(values) and every update in values.history { update.topic_id != id }
   claim @follow(values) and values.is_armed_after(old values) and @continue_from(old self)
   claim @has_waiting() == (old self).has_waiting()
+  claim every seat in 0..@seats.size {
+    has_heard_of_name((old @seats)[seat], @seats[seat], name.bytes, id)
+  }
 
   for seat in 0..@seats.size {
     invariant @follow(values) and values.is_armed_after(old values) and @continue_from(old self)
     invariant @has_waiting() == (old self).has_waiting() and @seats.size == old @seats.size
+    invariant every other in 0..@seats.size {
+      if other < seat {
+        has_heard_of_name((old @seats)[other], @seats[other], name.bytes, id)
+      } else {
+        identical(@seats[other], (old @seats)[other])
+      }
+    }
 
     if @seats[seat] is some(subscription) and names.is_in_branches(name, subscription.branches) {
       @watch(seat, Group.of(id), edit values)
@@ -466,7 +487,8 @@ internal fn Subscriptions.collect(
   is_closed: Bool,
   step_size: Int,
 ) -> Collected {
-  proved require @follow(values)
+  proved require @follow(values) and @watch_their_branches(directory) and directory.is_settled()
+  claim @watch_their_branches(directory)
   claim @follow(values) and values.is_armed_after(old values) and @continue_beside(old self, seat)
   claim if @has_waiting() { (old self).has_waiting() }
   claim (old @seats)[seat] is some(was)
@@ -489,7 +511,8 @@ fn Subscriptions.watch_branches(
   edit values: Table<T>,
   edit budget: Int,
 ) -> Bool {
-  proved require @follow(values)
+  proved require @follow(values) and @watch_their_branches(directory) and directory.is_settled()
+  claim @watch_their_branches(directory)
   claim @follow(values) and values.is_armed_after(old values) and @continue_from(old self)
   claim @has_waiting() == (old self).has_waiting()
   claim @seats[seat] is some(subscription)
@@ -498,20 +521,33 @@ fn Subscriptions.watch_branches(
   loop {
     invariant @follow(values) and values.is_armed_after(old values) and @continue_from(old self)
     invariant @has_waiting() == (old self).has_waiting() and @seats.size == old @seats.size
+    invariant @watch_their_branches(directory)
 
     edit subscription = seated_at(edit @seats, seat)
     if subscription.watched_branch_count == subscription.branches.size { return true }
     if budget <= 0 { return false }
 
+    spec before = subscription
     groups = subscription.next_groups(directory, budget.ceil_div(watch_cost))
+    spec stepped = subscription
     budget -= watch_cost * (1 + groups.size)
-    for group in groups {
-      invariant @follow(values) and values.is_armed_after(old values) and @continue_from(old self)
-      invariant @has_waiting() == (old self).has_waiting() and @seats.size == old @seats.size
-      invariant @seats[seat] is some(watching) and watching.mailbox.cut_sequence is none
+    @watch_groups(seat, groups, edit values)
+    proof if @seats[seat] is some(after) { steps_on(before, stepped, after, groups, directory) }
+  }
+}
 
-      @watch(seat, group, edit values)
-    }
+fn Subscriptions.watch_groups(edit self, seat: Size, groups: [Group], edit values: Table<T>) {
+  proved require @follow(values)
+    and @seats.get(seat) is some(some(subscription))
+    and subscription.mailbox.cut_sequence is none
+  claim @follow(values) and values.is_armed_after(old values)
+  claim has_one_gained(old @seats, @seats, seat, id => any_has(groups, id))
+
+  for done, group in groups {
+    invariant @follow(values) and values.is_armed_after(old values)
+    invariant has_one_gained(old @seats, @seats, seat, id => any_has(groups[..done], id))
+
+    @watch(seat, group, edit values)
   }
 }
 
@@ -522,10 +558,7 @@ fn Subscriptions.watch(edit self, seat: Size, group: Group, edit values: Table<T
     and (subscription.mailbox.cut_sequence is none
       or every update in values.history { not group.has(update.topic_id) })
   claim @follow(values) and values.is_armed_after(old values)
-  claim (old @seats)[seat] is some(was)
-    and @seats[seat] is some(now)
-    and now.has_gained(was, id => group.has(id))
-  claim every other, seated in @seats { other == seat or identical(seated, (old @seats)[other]) }
+  claim has_one_gained(old @seats, @seats, seat, id => group.has(id))
 
   at = @watch_page(seat, group.page)
   proof if (old @seats)[seat] is some(was) and @seats[seat] is some(now) {
@@ -538,12 +571,11 @@ fn Subscriptions.watch(edit self, seat: Size, group: Group, edit values: Table<T
 // Returns the position of a subscription's watch of a page, and adds that if it has none.
 inline fn Subscriptions.watch_page(edit self, seat: Size, page: Page) -> u32 {
   proved require seat < @seats.size and @seats[seat] is not none
+  claim has_one_gained(old @seats, @seats, seat, _ => false)
   claim (old @seats)[seat] is some(was)
     and @seats[seat] is some(now)
-    and now.has_gained(was, _ => false)
     and now.mailbox.positions.get(page) == result
     and now.mailbox.is_level_with(was.mailbox)
-  claim every other, seated in @seats { other == seat or identical(seated, (old @seats)[other]) }
 
   @drop_left(page)
   if @watchers[page].last_where(watcher => watcher.seat == seat) is some(watcher) {

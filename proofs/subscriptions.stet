@@ -112,3 +112,141 @@ pub proof fn ignore_quiet_values<T: Plain>(
     }
   }
 }
+
+spec fn has_one_gained<T: Plain>(
+  before: [Subscription<T>?],
+  after: [Subscription<T>?],
+  seat: Int,
+  is_added: fn(TopicId) -> Bool,
+) -> Bool {
+  after.size == before.size
+    and before.get(seat) is some(some(was))
+    and after[seat] is some(now)
+    and now.has_gained(was, is_added)
+    and every other, seated in after { other == seat or identical(seated, before[other]) }
+}
+
+pub spec fn has_heard_of_name<T: Plain>(
+  before: Subscription<T>?,
+  after: Subscription<T>?,
+  name: [u8],
+  new_id: TopicId,
+) -> Bool {
+  was = before else return after is none
+  after is some(now)
+    and now.has_gained(was, id => id == new_id and names.is_chosen(name, was.branches))
+}
+
+pub spec fn Subscription.watches_its_branches(self, directory: Directory) -> Bool {
+  is_watching(@mailbox.topics, @branches, @watched_branch_count, @watched_group_count, directory)
+}
+
+// Whether these topics are all in the branches, and have the whole of the first few branches, and
+// the first few groups of the next.
+spec fn is_watching(
+  topics: SpecSet<TopicId>,
+  branches: Set<Text>,
+  branch_count: Int,
+  group_count: Int,
+  directory: Directory,
+) -> Bool {
+  opaque
+  if not (0 <= branch_count <= branches.size) { return false }
+  below = if branch_count < branches.size {
+    directory.groups_below(branches.key_at(branch_count).bytes)
+  } else {
+    []
+  }
+
+  0 <= group_count <= below.size
+    and (every id: TopicId {
+      if topics.has(id) {
+        id < directory.names.size and names.is_chosen(directory.names[id], branches)
+      }
+    })
+    and (every id: TopicId {
+      every at in 0..branch_count {
+        if id < directory.names.size
+            and names.is_in_branch(directory.names[id], branches.key_at(at).bytes) {
+          topics.has(id)
+        }
+      }
+    })
+    and every id: TopicId {
+      every at in 0..group_count {
+        if below[at].has(id) { topics.has(id) }
+      }
+    }
+}
+
+// Whether it has got further in its branches by just these groups.
+spec fn Subscription.has_stepped(
+  self,
+  before: Subscription<T>,
+  groups: [Group],
+  directory: Directory,
+) -> Bool {
+  if before.watched_branch_count >= before.branches.size { return false }
+  branch = before.branches.key_at(before.watched_branch_count).bytes
+  below = directory.groups_below(branch)
+  is_finished = @watched_branch_count != before.watched_branch_count
+  end = if is_finished { below.size } else { @watched_group_count }
+  before.watched_group_count <= end <= below.size
+    and (not is_finished
+      or @watched_branch_count == before.watched_branch_count + 1 and @watched_group_count == 0)
+    and every id: TopicId {
+      any_has(groups, id)
+        == ((any at in before.watched_group_count..end { below[at].has(id) })
+          or is_finished and directory.names.get(id) == branch)
+    }
+}
+
+proof fn steps_on<T: Plain>(
+  before: Subscription<T>,
+  stepped: Subscription<T>,
+  after: Subscription<T>,
+  groups: [Group],
+  directory: Directory,
+) {
+  require directory.is_settled(),
+    before.watches_its_branches(directory),
+    stepped.has_stepped(before, groups, directory)
+  require identical(stepped.branches, before.branches), identical(stepped.mailbox, before.mailbox)
+  require after.has_gained(stepped, id => any_has(groups, id))
+  claim after.watches_its_branches(directory)
+
+  directories.groups_are_below(directory, before.branches.key_at(before.watched_branch_count).bytes)
+}
+
+pub proof fn follows_new_name<T: Plain>(
+  before: Subscription<T>?,
+  after: Subscription<T>?,
+  earlier: Directory,
+  directory: Directory,
+  name: [u8],
+  id: TopicId,
+) {
+  require directory.is_settled(),
+    directory.has_grown_from(earlier),
+    directory.names == earlier.names + [name],
+    id == earlier.names.size
+  require has_heard_of_name(before, after, name, id)
+  require if before is some(was) { was.watches_its_branches(earlier) }
+  claim if after is some(now) { now.watches_its_branches(directory) }
+
+  if before is some(was) and was.watched_branch_count < was.branches.size {
+    branch = was.branches.key_at(was.watched_branch_count).bytes
+    directories.groups_stay(earlier, directory, branch)
+    directories.groups_are_below(directory, branch)
+  }
+}
+
+// Once it has begun a delivery, a subscription watches all of the names in its branches.
+pub proof fn watches_all<T: Plain>(subscription: Subscription<T>, directory: Directory) {
+  require subscription.watches_its_branches(directory),
+    subscription.mailbox.cut_sequence is not none
+  claim every id: TopicId {
+    subscription.mailbox.topics.has(id)
+      == (id < directory.names.size and names.is_chosen(directory.names[id], subscription.branches))
+  }
+}
