@@ -205,3 +205,38 @@ pub proof fn no_alarms_yet<T: Plain>(history: [Update<T>], topics: SpecSet<Topic
   require is_history(history)
   claim alarm_changes(history, topics, history.size).size == 0
 }
+
+pub proof fn prefix_is_history<T: Plain>(earlier: [Update<T>], history: [Update<T>]) {
+  require earlier.is_prefix_of(history), is_history(history)
+  decreases history.size
+  claim is_history(earlier)
+
+  if history.size > earlier.size { prefix_is_history(earlier, history[..history.size - 1]) }
+}
+
+pub proof fn alarms_are_all<T: Plain>(history: [Update<T>], topics: SpecSet<TopicId>, after: Int) {
+  spec alarms = alarm_changes(history, topics, after)
+
+  claim every update in history {
+    if update.sequence > after
+        and topics.has(update.topic_id)
+        and update.level != update.previous_level {
+      any alarm in alarms { identical(alarm, update) }
+    }
+  }
+
+  claim every alarm in alarms {
+    alarm.sequence > after
+      and topics.has(alarm.topic_id)
+      and alarm.level != alarm.previous_level
+      and any update in history { identical(alarm, update) }
+  }
+
+  claim if is_history(history) {
+    every at, alarm in alarms {
+      every earlier in 0..at { alarms[earlier].sequence < alarm.sequence }
+    }
+  }
+
+  unfold alarm_changes(history, topics, after)
+}

@@ -119,10 +119,12 @@ fn Subscriber.collect(edit self, bus: port Bus<T>) -> Collected {
 
 fn Subscriber.collect_once(edit self, bus: port Bus<T>) -> Collected {
   collected = bus.collect(@ticket, edit @tray)
-  if collected is not :unfinished {
-    @delivery_count += 1
-    if @delivery_count > 1 and @tray.lost_alarms == 0 { @tray.put_in_order() }
-  }
-
+  @accept(collected)
   collected
+}
+
+fn Subscriber.accept(edit self, collected: Collected) {
+  if collected is :unfinished { return }
+  @delivery_count += 1
+  if @delivery_count > 1 and @tray.lost_alarms == 0 { @tray.put_in_order() }
 }

@@ -2,11 +2,12 @@
 
 pub module
 
-part bus, subscribers
+part bus, subscribers, rules
 
 import tasks
 import ./directories { Directory }
 import ./groups
+import ./histories { Cut, alarm_changes, are_latest, is_history, is_queue_of, latest }
 import ./mailboxes { Tray }
 import ./names
 import ./subscriptions { Collected, Subscription, Subscriptions, Ticket }
