@@ -240,3 +240,17 @@ pub proof fn alarms_are_all<T: Plain>(history: [Update<T>], topics: SpecSet<Topi
 
   unfold alarm_changes(history, topics, after)
 }
+
+pub proof fn latest_is_last<T: Plain>(history: [Update<T>], id: TopicId) {
+  decreases history.size
+  claim if latest(history, id) is some(found) {
+    any at in 0..history.size {
+      identical(history[at], found)
+        and every later in at + 1..history.size { history[later].topic_id != id }
+    }
+  } else {
+    every update in history { update.topic_id != id }
+  }
+
+  if history.size > 0 { latest_is_last(history[..history.size - 1], id) }
+}

@@ -30,6 +30,111 @@ spec fn ends_routine<T: Plain>(history: [Update<T>], id: TopicId) -> Bool {
   latest(history, id) is some(update) and update.level == update.previous_level
 }
 
+// A delivery's updates, in the order that a console applies them.
+spec fn Delivery.in_order(self) -> [Update<T>] {
+  match self {
+    :opening(picture) => picture
+    :changes(changes) => changes
+    :overflowed(overflow) => overflow.alarms + overflow.picture
+  }
+}
+
+// What a console should show for a topic, once it has applied the deliveries up to a cut.
+spec fn shown<T: Plain>(cut: Cut<T>?, id: TopicId) -> Update<T>? {
+  if cut is some(instant) and instant.topics.has(id) { latest(instant.history, id) } else { none }
+}
+
+// What `collect_unlocked` proves of each delivery. The next four rules follow.
+spec fn Delivery.is_next(self, previous: Cut<T>?, cut: Cut<T>) -> Bool {
+  @is_of(cut) and cut.comes_after(previous) and is_history(cut.history)
+}
+
+// Nothing falls between a picture and its stream. A console that was right at its last delivery's
+// instant is right at this one's, once it has applied it.
+internal proof fn leaves_no_gap<T: Plain>(
+  delivery: Delivery<T>,
+  previous: Cut<T>?,
+  cut: Cut<T>,
+  id: TopicId,
+) {
+  require delivery.is_next(previous, cut)
+  claim identical(latest(delivery.in_order(), id) else shown(previous, id), shown(cut, id))
+
+  never_goes_backward(delivery, previous, cut)
+  has_only_what_was_published(delivery, previous, cut)
+  histories.latest_is_last(delivery.in_order(), id)
+  histories.latest_is_last(cut.history, id)
+  if previous is some(earlier) {
+    histories.latest_is_last(earlier.history, id)
+    histories.alarms_are_all(cut.history, cut.topics, earlier.history.size)
+  }
+}
+
+// No value is older than the one that the console already has for its name.
+internal proof fn never_goes_backward<T: Plain>(
+  delivery: Delivery<T>,
+  previous: Cut<T>?,
+  cut: Cut<T>,
+) {
+  spec ordered = delivery.in_order()
+
+  require delivery.is_next(previous, cut)
+
+  claim every update in ordered {
+    if shown(previous, update.topic_id) is some(had) { had.sequence <= update.sequence }
+  } by {
+    histories.latest_is_last(cut.history, update.topic_id)
+  }
+
+  claim every at, update in ordered {
+    every earlier in 0..at {
+      if ordered[earlier].topic_id == update.topic_id {
+        ordered[earlier].sequence <= update.sequence
+      }
+    }
+  } by {
+    histories.latest_is_last(cut.history, update.topic_id)
+  }
+
+  has_only_what_was_published(delivery, previous, cut)
+  if cut.since is some(since) { histories.alarms_are_all(cut.history, cut.topics, since) }
+}
+
+// Each alarm change since the last delivery is in this one, just once, unless that's an overflow.
+internal proof fn merges_no_alarm_change<T: Plain>(
+  delivery: Delivery<T>,
+  previous: Cut<T>,
+  cut: Cut<T>,
+  update: Update<T>,
+) {
+  require delivery.is_next(previous, cut)
+  require any at in previous.history.size..cut.history.size { identical(cut.history[at], update) }
+  require cut.topics.has(update.topic_id), update.level != update.previous_level
+  claim delivery is :overflowed(overflow) and overflow.lost_alarms > 0
+    or delivery is :changes(changes) and any at, change in changes {
+      identical(change, update) and every other in 0..changes.size {
+        other == at or changes[other].sequence != update.sequence
+      }
+    }
+
+  has_only_what_was_published(delivery, previous, cut)
+  histories.alarms_are_all(cut.history, cut.topics, previous.history.size)
+}
+
+// Each update is one that was published, under a name that the subscriber watches.
+internal proof fn has_only_what_was_published<T: Plain>(
+  delivery: Delivery<T>,
+  previous: Cut<T>?,
+  cut: Cut<T>,
+) {
+  require delivery.is_next(previous, cut)
+  claim every update in delivery.in_order() {
+    cut.topics.has(update.topic_id) and identical(cut.history.get(update.sequence - 1), update)
+  }
+
+  if cut.since is some(since) { histories.alarms_are_all(cut.history, cut.topics, since) }
+}
+
 // This is `collect_once` on a bus with no lock, since a proof can't see through a port.
 internal fn Subscriber.collect_unlocked(edit self, edit bus: Bus<T>) -> Collected fails Problem {
   proved require @is_in_step_with(bus)
@@ -37,7 +142,8 @@ internal fn Subscriber.collect_unlocked(edit self, edit bus: Bus<T>) -> Collecte
   claim if succeeds and result is :delivered {
     bus.subscriptions.seats[@ticket.seat] is some(subscription)
       and subscription.last_delivery is some(cut)
-      and @delivery().is_of(cut)
+      and (old bus.subscriptions.seats)[@ticket.seat] is some(before)
+      and @delivery().is_next(before.last_delivery, cut)
   }
 
   collected = bus.collect(@ticket, edit @tray)
