@@ -28,7 +28,7 @@ pub unique port type Bus<T: Plain> {
   // A subscriber watches the names in its branches, whenever they were added, and no others.
   claim @subscriptions.watch_their_branches(@directory)
 
-  // No reader is left waiting on a closed bus.
+  // No reader is marked as waiting on a closed bus.
   claim not (@is_closed and @subscriptions.has_waiting())
 
   // A name that's added later has had no value.
@@ -123,7 +123,15 @@ fn Bus.add_name(edit self, name: Str) -> TopicId {
 }
 
 // Returns a topic's name. A name never changes, so a console can look each one up once and keep it.
-pub fn Bus.name_of(self, id: TopicId) -> Text? { @directory.name_of(id) }
+pub fn Bus.name_of(self, id: TopicId) -> Text? {
+  claim if result is some(name) {
+    @directory.names.get(id) == name.bytes
+  } else {
+    id >= @directory.names.size
+  }
+
+  @directory.name_of(id)
+}
 
 // Posts a value. It's an alarm change if its level differs from the topic's last one.
 pub fn Bus.publish(edit self, topic: Topic, value: T, level: Level) fails Problem uses tasks {

@@ -117,6 +117,7 @@ pub spec fn Cut.comes_after(self, previous: Cut<T>?) -> Bool {
   if previous is some(cut) { cut.leads_to(self) } else { @since is none }
 }
 
+// Whether a set of topics has lost none, and gained only those with no value in a history.
 pub spec fn are_all_new<T: Plain>(
   before: SpecSet<TopicId>,
   after: SpecSet<TopicId>,

@@ -98,6 +98,7 @@ pub type Mailbox<T: Plain> {
   unread_watches: List<u32> = [],
   // The table's last sequence at the last cut, or none before the first.
   pub readonly cut_sequence: Int? = none,
+  // What the last cut was of, if there has been one.
   pub readonly last_cut: ProofOnly<Cut<T>> = proof_only(Cut<T> {}),
   // From a cut until it's handed over, this holds the reader's tray.
   pub readonly is_cut: Bool = false,
@@ -127,7 +128,8 @@ pub type Mailbox<T: Plain> {
     watch.unread & ~watch.members == 0 and watch.owed & ~watch.members == 0
   }
 
-  // While a delivery is gathered, its tray has what it should, apart from what's still owed.
+  // While a delivery is gathered, its tray has what it should, apart from what's still owed. So it
+  // never has two values of one name.
   claim if @is_cut {
     @cut_sequence is not none
       and @tray.has_alarms_of(@last_cut)
@@ -337,6 +339,7 @@ inline fn Mailbox.queue(edit self, update: Update<T>) {
   if @alarms.size < @alarm_capacity { @alarms.push(update) } else { @lost_alarms += 1 }
 }
 
+// Marks a topic as unread.
 inline fn Mailbox.mark(edit self, at: u32, id: TopicId) {
   proved require @positions.get(id / 64) == at and @topics.has(id) and @watches[at].owed == 0
   claim @is_unread(id) and are_others_unchanged(old @watches, @watches, at)
@@ -362,6 +365,7 @@ fn marked(unread: u64, topic: u64, members: u64) -> u64 {
   if (unread | topic).count_ones() > most_marked_singly { members } else { unread | topic }
 }
 
+// Copies what's owed of one watch to the tray.
 inline fn Mailbox.copy_owed(edit self, at: u32, values: Table<T>) {
   proved require at < @watches.size and @follows(values.history)
   claim @follows(values.history)
@@ -527,6 +531,8 @@ internal fn Mailbox.gather(edit self, values: Table<T>, budget: Int) -> Bool {
 internal fn Mailbox.hand_over(edit self, edit tray: Tray<T>) {
   proved require @is_cut and every watch in @watches { watch.owed == 0 }
   claim not @is_cut and @is_level_with(old self)
+
+  // The tray has every value that was unread at the cut, each name's once, and the alarm changes.
   claim identical(tray, old @tray) and tray.is_delivery_of(@last_cut)
 
   tray.clear()

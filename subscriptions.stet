@@ -30,9 +30,10 @@ pub type Subscription<T: Plain> {
   // this many groups of the next.
   watched_branch_count: Size = 0,
   watched_group_count: Size = 0,
+  // The cut that its last delivery was of.
   pub readonly last_delivery: ProofOnly<Cut<T>?> = proof_only(none),
 }
-  // A reader is never left waiting while it has something to read.
+  // A reader is never marked as waiting while it has something to read.
   claim not (@is_reader_waiting and @mailbox.has_unread())
 
   // Nothing is delivered until all of its branches are watched.
@@ -64,6 +65,7 @@ pub spec fn Subscription.continues(self, before: Subscription<T>) -> Bool {
     and identical(@mailbox.last_cut, before.mailbox.last_cut)
 }
 
+// Whether it has yet to be used.
 pub fn Subscription.is_new(self) -> Bool {
   @mailbox.cut_sequence is none
     and @mailbox.watches.is_empty()
@@ -195,7 +197,8 @@ pub spec fn Subscription.has_collected(
 // Finds a subscription. Seats are used again, but keys never are.
 pub data Ticket { seat: Size, key: tasks.Notify }
 
-// A subscription that watches a page, and the position of that watch in its mailbox.
+// A subscription that watches a page, and the position of that watch in its mailbox. The number
+// tells it from a later one in the same seat.
 data Watcher { seat: Size, number: Int, watch: u32 }
 
 pub type Subscriptions<T: Plain> {
@@ -206,7 +209,7 @@ pub type Subscriptions<T: Plain> {
   watchers: List<List<Watcher>> = [],
 }
   // However many have come and gone, a page has at most one watcher for each seat.
-  claim every page in @watchers { page.size <= @seats.size }
+  claim every watchers in @watchers { watchers.size <= @seats.size }
 
   // Only adding makes a seat.
   claim every method except [add] { @seats.size == old @seats.size }
@@ -231,6 +234,7 @@ pub spec fn Subscriptions.continue_from(self, before: Subscriptions<T>) -> Bool 
   @continue_beside(before, -1)
 }
 
+// The same, but leaving one seat out.
 pub spec fn Subscriptions.continue_beside(
   self,
   before: Subscriptions<T>,

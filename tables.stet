@@ -17,6 +17,7 @@ pub type Table<T: Plain> {
   slots: List<Slot<T>> = [],
   // This has whole pages.
   gates: List<Gate> = [],
+  // Every update that has been stored.
   pub readonly history: ProofOnly<List<Update<T>>> = proof_only([]),
 }
   claim @last_sequence == @history.size and is_history(@history)
