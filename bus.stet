@@ -164,7 +164,6 @@ pub fn Bus.publish_all(edit self, samples: [Sample<T>]) fails Problem uses tasks
   var at = 0
   loop {
     invariant 0 <= at <= samples.size and @has_published(old self, samples[..at])
-    invariant @subscriptions.continue_from(old @subscriptions)
 
     spec before = @values
     at += @values.store_while_quiet(samples[at..], s => (s.topic.id, s.value, s.level))

@@ -130,8 +130,6 @@ internal fn Directory.add(edit self, name: Str) -> TopicId {
       done == 0
     }
 
-    invariant @names == old @names and @has_grown_from(old self)
-    invariant every k in 0..done { @paths.has(path[..k]) }
     invariant every branch, groups in @members {
       every id: Int {
         if id >= @names.size {
@@ -198,7 +196,6 @@ pub fn Directory.name_of(self, id: TopicId) -> Text? {
   if id >= @count() { return none }
   var link = @topics.at(id), parts = List<Str>()
   loop {
-    invariant is_known(link, @paths, @parts)
     invariant spelling(link, @paths, @parts) + parts.reversed().map(part => part.bytes)
       == path_of(@names[id])
 

@@ -50,17 +50,7 @@ pub inline fn set_armed(edit gates: [Gate], group: Group, is_armed: Bool) {
   }
 
   edit page = gates.chunk(group.page, page_size)
-  spec before = page
   for eighth in 0..8 {
-    invariant every k in 0..64 {
-      page[k]
-        == if k < 8 * eighth and has_bit(group.members, k) {
-          with_armed(before[k], is_armed)
-        } else {
-          before[k]
-        }
-    }
-
     set_eight_armed(edit page, 8 * eighth, group.members, is_armed)
   }
 }
@@ -82,10 +72,6 @@ inline fn set_eight_armed(edit page: [Gate], at: Size, members: u64, is_armed: B
   page.store_le64(at, changed)
   proof bytes_of_word(before, at)
   proof bytes_of_word(page, at)
-  prove page.load_le64(at) == changed
-  prove every k in 0..8 {
-    has_bit(u8.wrap(members >> at), k) == has_bit(members, at + k)
-  }
 
   prove every k in at..at + 8 {
     page[k] == byte_of(changed, k - at) and before[k] == byte_of(word, k - at)
@@ -99,12 +85,6 @@ inline fn with_eight_armed(word: u64, choice: u8, is_armed: Bool) -> u64 {
   }
 
   bits = armed_words[choice]
-  prove every k in 0..8 {
-    byte_of(bits, k) == if has_bit(choice, k) { armed } else { 0 }
-  } by {
-    cases choice
-  }
-
   if is_armed { word | bits } else { word & ~bits }
 }
 

@@ -202,11 +202,6 @@ pub proof fn new_topics_have_no_alarms<T: Plain>(
   claim identical(alarm_changes(history, topics, after), alarm_changes(history, before, after))
 }
 
-pub proof fn no_alarms_yet<T: Plain>(history: [Update<T>], topics: SpecSet<TopicId>) {
-  require is_history(history)
-  claim alarm_changes(history, topics, history.size).size == 0
-}
-
 pub proof fn prefix_is_history<T: Plain>(earlier: [Update<T>], history: [Update<T>]) {
   require earlier.is_prefix_of(history), is_history(history)
   decreases history.size
@@ -238,8 +233,6 @@ pub proof fn alarms_are_all<T: Plain>(history: [Update<T>], topics: SpecSet<Topi
       every earlier in 0..at { alarms[earlier].sequence < alarm.sequence }
     }
   }
-
-  unfold alarm_changes(history, topics, after)
 }
 
 pub proof fn latest_is_last<T: Plain>(history: [Update<T>], id: TopicId) {

@@ -98,7 +98,6 @@ fn Links.split_bucket(edit self) {
   while position != 0 {
     invariant are_chains(@entries, @chains, @order, pending)
       and is_chain(@entries, position, pending)
-    invariant @all.size == @entries.size and every at, entry in @entries { entry.link == @all[at] }
 
     next = @entries[position].next
     spec pending = pending[1..]

@@ -407,8 +407,6 @@ internal fn Mailbox.cut(edit self, edit tray: Tray<T>, edit values: Table<T>) {
     if (old values).is_armed(id) or (old self).is_unread(id) { values.is_armed(id) }
   }
 
-  proof unread_values_are_all(self, values.history)
-  proof histories.no_alarms_yet(values.history, @topics)
   @last_cut = proof_only(
     Cut {
       history: values.history,
@@ -475,7 +473,6 @@ inline fn owe_unread<T: Plain>(edit watches: [Watch], listed: [u32], edit values
   }
 
   for done, at in listed {
-    invariant identical(values.history, old values.history)
     invariant every id: TopicId {
       if (old values).is_armed(id) { values.is_armed(id) }
     }
@@ -513,9 +510,6 @@ internal fn Mailbox.gather(edit self, values: Table<T>, budget: Int) -> Bool {
 
   var spent = 0
   while @visited_count < @owed_watches.size {
-    invariant @follows(values.history)
-    invariant every id: TopicId { @is_unread(id) == (old self).is_unread(id) }
-
     if spent >= budget { return false }
     at = @owed_watches[@visited_count]
     owed = @watches[at].owed

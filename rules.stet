@@ -60,9 +60,9 @@ internal proof fn leaves_no_gap<T: Plain>(
   require delivery.is_next(previous, cut)
   claim identical(latest(delivery.in_order(), id) else shown(previous, id), shown(cut, id))
 
+  // A name's last update in the delivery is its newest.
   never_goes_backward(delivery, previous, cut)
   has_only_what_was_published(delivery, previous, cut)
-  histories.latest_is_last(delivery.in_order(), id)
   histories.latest_is_last(cut.history, id)
   if previous is some(earlier) {
     histories.latest_is_last(earlier.history, id)
@@ -92,11 +92,8 @@ internal proof fn never_goes_backward<T: Plain>(
         ordered[earlier].sequence <= update.sequence
       }
     }
-  } by {
-    histories.latest_is_last(cut.history, update.topic_id)
   }
 
-  has_only_what_was_published(delivery, previous, cut)
   if cut.since is some(since) { histories.alarms_are_all(cut.history, cut.topics, since) }
 }
 
@@ -117,7 +114,6 @@ internal proof fn merges_no_alarm_change<T: Plain>(
       }
     }
 
-  has_only_what_was_published(delivery, previous, cut)
   histories.alarms_are_all(cut.history, cut.topics, previous.history.size)
 }
 
@@ -131,8 +127,6 @@ internal proof fn has_only_what_was_published<T: Plain>(
   claim every update in delivery.in_order() {
     cut.topics.has(update.topic_id) and identical(cut.history.get(update.sequence - 1), update)
   }
-
-  if cut.since is some(since) { histories.alarms_are_all(cut.history, cut.topics, since) }
 }
 
 // This is `collect_once` on a bus with no lock, since a proof can't see through a port.
@@ -181,6 +175,4 @@ proof fn keeps_routine_values<T: Plain>(values: [Update<T>], cut: Cut<T>, since:
     id => cut.topics.has(id) and ends_routine(cut.history, id),
   )
   claim if alarm_changes(cut.history, cut.topics, since).size == 0 { identical(routine, values) }
-
-  histories.alarms_are_all(cut.history, cut.topics, since)
 }

@@ -340,7 +340,6 @@ pub fn Subscriptions.wake_all(edit self) {
   claim differ_in_waiting(old @seats, @seats) and not @has_waiting()
 
   for done, edit seated in @seats {
-    invariant differ_in_waiting(old @seats, @seats)
     invariant every seat in 0..done {
       if @seats[seat] is some(subscription) { not subscription.is_reader_waiting }
     }
@@ -372,7 +371,6 @@ internal fn Subscriptions.post(edit self, update: Update<T>, edit values: Table<
   page = Group.of(update.topic_id).page
   (awaited, has_any_left) = post_to_watchers(edit @seats, @watchers[page], update, values)
   values.disarm(Group { page, members: ~awaited })
-  prove every other, watchers in @watchers { are_watchers(watchers, other, @seats, @added_count) }
   if has_any_left { @drop_left(page) }
 }
 
@@ -548,7 +546,6 @@ fn Subscriptions.watch_groups(edit self, seat: Size, groups: [Group], edit value
   claim has_one_gained(old @seats, @seats, seat, id => any_has(groups, id))
 
   for done, group in groups {
-    invariant @follow(values) and values.is_armed_after(old values)
     invariant has_one_gained(old @seats, @seats, seat, id => any_has(groups[..done], id))
 
     @watch(seat, group, edit values)

@@ -152,21 +152,17 @@ pub inline fn Table.store_while_quiet<T: Plain, Item: Plain>(
   var sequence = @last_sequence
   for done, item in items {
     invariant sequence == history.size and sequence == old @history.size + done
-    invariant every update in history { update.topic_id < slots.size }
     invariant is_history(history) and (old @history).is_prefix_of(history)
     invariant every id: TopicId { identical(value_in(slots, gates, id), latest(history, id)) }
     invariant every id: TopicId {
       id >= slots.size or slots[id].sequence != 0 or gates[id] & ~armed == 0
     }
 
+    // This is why no mailbox needs to hear of them.
     invariant every at in old @history.size..history.size {
       history[at].level == history[at].previous_level
         and history[at].topic_id < gates.size
         and gates[history[at].topic_id] & armed == 0
-    }
-
-    invariant every at in 0..done {
-      is_update_of(history[old @history.size + at], parts_of(items[at]))
     }
 
     (id, value, level) = parts_of(item)
@@ -209,6 +205,9 @@ internal fn Table.store(edit self, update: Update<T>) {
   @slots[id] = Slot { value: update.value, sequence: update.sequence }
   @gates[id] = gate_of(update.level, update.previous_level)
   @last_sequence = update.sequence
+
+  // The gate gives both of the update's levels back.
+  prove identical(value_in(@slots, @gates, id), update)
   proof histories.after_next(@history, update)
   @history = proof_only(@history + [update])
 }
@@ -218,6 +217,7 @@ pub fn Table.arm(edit self, group: Group) {
   claim every id: TopicId { @is_armed(id) == ((old self).is_armed(id) or group.has(id)) }
 
   set_armed(edit @gates, group, true)
+  proof keeps_values(@slots, old @gates, @gates)
 }
 
 pub fn Table.disarm(edit self, group: Group) {
@@ -227,6 +227,15 @@ pub fn Table.disarm(edit self, group: Group) {
   }
 
   set_armed(edit @gates, group, false)
+  proof keeps_values(@slots, old @gates, @gates)
+}
+
+// Arming and disarming change no value. Saying so makes their proofs much quicker.
+proof fn keeps_values<T: Plain>(slots: [Slot<T>], before: [Gate], after: [Gate]) {
+  require after.size == before.size, every at, gate in after { gate & 15 == before[at] & 15 }
+  claim every id: TopicId {
+    identical(value_in(slots, after, id), value_in(slots, before, id))
+  }
 }
 
 // Appends the current value of each of these topics that was published after the given sequence.
@@ -239,12 +248,10 @@ pub fn Table.copy_newer(self, group: Group, sequence: Size, edit updates: List<U
   var rest = group.members
   spec var from = 0
   while rest != 0 {
-    invariant 0 <= from <= 64
     invariant every k in 0..64 {
       has_bit(rest, k) == (k >= from and has_bit(group.members, k))
     }
 
-    invariant (old updates).is_prefix_of(updates)
     invariant are_latest(
       updates[start..],
       @history,

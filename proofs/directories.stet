@@ -67,7 +67,6 @@ proof fn paths_differ(name: [u8], others: [[u8]]) {
     if path_of(other) == path_of(name) { other == name }
   } by {
     parts_rejoin(name, path_of(name), ['/'])
-    parts_rejoin(other, path_of(other), ['/'])
   }
 }
 
@@ -75,14 +74,11 @@ proof fn below_by_parts(name: [u8], branch: [u8]) {
   claim is_below(name, branch) == is_above(branch_path(branch), path_of(name))
 
   if branch.size == 0 { return }
-  if is_below(name, branch) {
-    prove name == branch + ['/'] + name[branch.size + 1..]
-    parts_join(branch, '/', name[branch.size + 1..])
-  }
+
+  // Splitting at the slash after the branch gives the branch's parts, and then the rest.
+  if is_below(name, branch) { parts_join(branch, '/', name[branch.size + 1..]) }
 
   if is_above(path_of(branch), path_of(name)) {
-    parts_rejoin(name, path_of(name), ['/'])
-    parts_rejoin(branch, path_of(branch), ['/'])
     joined_starts_with(path_of(name), path_of(branch).size)
   }
 }
@@ -126,7 +122,6 @@ proof fn has_every_start(directory: Directory, path: [[u8]], size: Int) {
         and any at in 0..directory.parts.size { directory.parts.key_at(at).bytes == path[size] }
     }
   } by {
-    has_ancestor(directory, link.parent, size)
     if size + 1 < path.size { has_ancestor(directory, link.parent, size + 1) }
   }
 }

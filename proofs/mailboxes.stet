@@ -200,8 +200,6 @@ pub proof fn ignores_other_pages<T: Plain>(
   require mailbox.follows(history), is_history(history), is_next(update, history)
   require not mailbox.positions.has(update.topic_id / 64)
   claim mailbox.follows(history + [update]) and not mailbox.topics.has(update.topic_id)
-
-  has_heard(mailbox, mailbox, history, update)
 }
 
 // A mailbox needn't hear of routine values that it doesn't await.
@@ -217,6 +215,7 @@ pub proof fn ignores_quiet_values<T: Plain>(
 
   claim mailbox.follows(history)
 
+  // Routine values add nothing to what the queue should have.
   if mailbox.cut_sequence is some(since) {
     histories.alarms_are_unchanged(earlier, history, mailbox.topics, since)
   }
