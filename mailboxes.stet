@@ -262,10 +262,19 @@ internal fn Mailbox.watch(edit self, at: u32, members: u64, edit values: Table<T
 
   edit watch = @watches[at]
   added = members & ~watch.members
+  proof joins_bits(watch.members, members)
   @topics = proof_only(groups.with_group(@topics, Group { page: watch.page, members: added }, 64))
   watch.members |= added
   @watched_count += added.count_ones()
   values.arm(Group { page: watch.page, members: added })
+
+  // No other page's topics change, and nothing becomes unread or owed.
+  proof one_watch_changes(@positions, old @watches, @watches, at)
+  prove every id: TopicId { @topics.has(id) == ((old @topics).has(id) or group.has(id)) }
+  prove every id: TopicId {
+    is_owed(@positions, @watches, id) == is_owed(@positions, old @watches, id)
+  }
+
   proof if @cut_sequence is some(since) {
     histories.new_topics_have_no_alarms(values.history, old @topics, @topics, since)
   }
@@ -343,7 +352,8 @@ inline fn Mailbox.queue(edit self, update: Update<T>) {
 inline fn Mailbox.mark(edit self, at: u32, id: TopicId) {
   proved require @positions.get(id / 64) == at and @topics.has(id) and @watches[at].owed == 0
   claim @is_unread(id) and are_others_unchanged(old @watches, @watches, at)
-  claim (Group.of(id).members | (old @watches)[at].unread) & ~@watches[at].unread == 0
+  claim Group.of(id).members & ~@watches[at].unread == 0
+  claim (old @watches)[at].unread & ~@watches[at].unread == 0
   claim every other: TopicId {
     if (old self).is_unread(other) { @is_unread(other) }
   }
@@ -354,6 +364,14 @@ inline fn Mailbox.mark(edit self, at: u32, id: TopicId) {
   if watch.unread == 0 { @unread_watches.push(at) }
   watch.unread = marked(watch.unread, topic, watch.members)
   proof few_positions(@unread_watches, @watches.size)
+
+  // No other page's topics change, and this one's marks are all kept.
+  proof one_watch_changes(@positions, old @watches, @watches, at)
+  proof keeps_bits((old @watches)[at].unread, @watches[at].unread)
+  proof keeps_bits(topic, @watches[at].unread)
+  prove every other: TopicId {
+    is_owed(@positions, @watches, other) == is_owed(@positions, old @watches, other)
+  }
 }
 
 // Returns a watch's unread topics, with one more of its members among them.

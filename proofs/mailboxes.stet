@@ -220,3 +220,38 @@ pub proof fn ignores_quiet_values<T: Plain>(
     histories.alarms_are_unchanged(earlier, history, mailbox.topics, since)
   }
 }
+
+proof fn one_watch_changes(
+  positions: SpecMap<Page, u32>,
+  before: [Watch],
+  after: [Watch],
+  at: Int,
+) {
+  require 0 <= at < before.size, are_positions(positions, before)
+  require are_others_unchanged(before, after, at), after[at].page == before[at].page
+  claim are_positions(positions, after)
+  claim every id: TopicId {
+    if id / 64 == before[at].page {
+      watch_of(positions, before, id) == before[at] and watch_of(positions, after, id) == after[at]
+    } else {
+      watch_of(positions, after, id) == watch_of(positions, before, id)
+    }
+  }
+}
+
+// Both of these spare the prover a long search among bits.
+proof fn joins_bits(before: u64, more: u64) {
+  claim every k in 0..64 {
+    has_bit(more & ~before, k) == (has_bit(more, k) and not has_bit(before, k))
+      and has_bit(before | (more & ~before), k) == (has_bit(before, k) or has_bit(more, k))
+  }
+
+  claim before | (more & ~before) == before | more
+}
+
+proof fn keeps_bits(part: u64, whole: u64) {
+  require part & ~whole == 0
+  claim every k in 0..64 {
+    if has_bit(part, k) { has_bit(whole, k) }
+  }
+}
