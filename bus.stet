@@ -39,6 +39,9 @@ pub unique port type Bus<T: Plain> {
     identical(@values.history, old @values.history)
   }
 
+  // Only closing closes it.
+  claim every method except [close] { @is_closed == old @is_closed }
+
   // A topic's name never changes.
   claim every method { (old @directory.names).is_prefix_of(@directory.names) }
 
@@ -62,6 +65,9 @@ spec fn Bus.has_published(self, before: Bus<T>, samples: [Sample<T>]) -> Bool {
 
 // Returns a bus for values of type T, with room for max_names different names.
 pub fn Bus.new(max_names: NameCount) -> Bus<T> uses tasks {
+  claim not result.is_closed and result.max_names == max_names
+  claim result.values.history.is_empty() and result.directory.names.is_empty()
+
   Bus {
     key: tasks.Notify.new(),
     values: Table.new(max_names),
@@ -195,6 +201,8 @@ fn Bus.post(edit self, id: TopicId, value: T, level: Level) {
 
 // Ends publishing. Each subscriber still gets all that it hasn't read.
 pub fn Bus.close(edit self) uses tasks {
+  claim @is_closed
+
   @is_closed = true
   @subscriptions.wake_all()
 }
