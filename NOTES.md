@@ -17,6 +17,9 @@
 4. If my alarm queue overflows, I'm told so, and I get a fresh picture that my stream goes on from.
 5. However far behind I fall, my mailbox doesn't grow, and no publisher waits for me to read.
 6. I get only the names in the branches that I chose.
+7. Consoles that have fallen behind don't slow down a steady flow of routine values.
+8. The bus's memory depends on how many consoles it has had at once, and not on how many have come
+   and gone.
 
 ## Other rules
 - A name is one or more parts with `/` between them, compared byte for byte. A name or a branch with

@@ -136,32 +136,66 @@ the bus, so there its buffers are regrown each time. Give a busy console a threa
 
 ## What's proved
 
-The proofs are about matching a new name, and about one mailbox of Int or F64 values.
+The proofs keep a history of everything that's published, which the built bus doesn't store. They
+cover any order of calls on the locked bus, so values may be published, and names added, between a
+reader's steps. rules.stet has the spec's rules, and histories.stet the words that they use.
 
-- The test that decides whether a new name is in a subscriber's branches is right: a branch has
-  exactly its own name and the names below it.
-- A mailbox never holds more alarm changes than its capacity, and never marks a name that it doesn't
-  watch.
-- Posting a watched name's value to a mailbox marks that name unread, and clears no other's mark.
-- A posted alarm change joins the end of the queue if there's room, and is otherwise counted as lost.
-- Reading hands over every queued alarm change and the count of those lost, and leaves the queue
-  empty. Putting a delivery in order keeps every alarm change, in order, and puts the routine values
-  after them.
+**Publishing**
+- A value or a frame goes into the history whole and in order, and nothing else does. It's refused
+  just if the bus is closed or a topic is another bus's, and then nothing changes.
+- Each value that a mailbox must hear of reaches it. The quick path never takes an alarm change, or
+  a value whose name a mailbox watches and hasn't marked as unread.
+- A post replaces that name's unread value, and no other's.
+
+**Deliveries**
+- A delivery is of one instant, that of its *cut*, however many steps it takes. Each cut takes up
+  where the last delivery left off.
+- A picture has the latest value of each name in the subscriber's branches that has had one, once.
+- Changes have every alarm change since the last delivery, in order. Then comes the latest value of
+  each name that has changed, once, if that value is routine.
+- If the alarm changes don't all fit, and only then, the subscriber is told that it overflowed. It
+  gets the oldest that fit, the count of the rest, and a fresh picture.
+- So there's no gap: a console that applies each delivery has the values of that delivery's instant.
+  A name's values never go backward, and no alarm change is merged.
+- A subscriber is told that the bus has ended only if it's closed and nothing is left to read.
+
+**Names**
+- A subscriber gets just the names in its branches, whether they were added before it or after. A
+  branch has exactly its own name and those below it.
+- A name has one topic, and its id leads back to it.
+
+**Memory and cost**
+- A mailbox holds no more alarm changes than its capacity, and no more values than it watches names.
+  Its other lists have at most one item for each run of 64 ids that it watches, and neither posting
+  nor reading changes what it watches.
+- A new subscriber takes a free seat if there's one, and a run of ids has at most one watcher for
+  each seat.
+- After a value has visited the mailboxes, a name in its run stays *armed* only if some mailbox
+  watches it and hasn't marked it. `publish` visits no mailbox for a name that has had a value and
+  isn't armed, unless this value or the one before is an alarm change.
+
+**Where the proofs stop**
+- They're about calls that return. Indexes and counters are checked at run time.
+- They're for the values that this repository uses, which are Int, F64 and one record.
+- They take the lock on trust, and can't see through a port. So what `delivery()` returns is proved
+  for `collect_unlocked`, which makes a reader's step by the same two calls on a bus with no lock.
+- The bounds are on how many items the lists have, and not on bytes or time.
+
+`stet prove` takes a few minutes on a new machine. A function with a `proved require` is `internal`,
+since every program that imports the package would otherwise have to prove it again.
 
 ## What's only tested
 
-Which values the bus posts to the mailboxes, and how a delivery's values are copied, are only tested.
-That includes the rules that a delivery has each unread name's latest value once, that a picture is
-consistent and has no gap after it, that values never go backward, that an overflow is reported with
-a fresh picture, and that a waiting console is woken. So is finding the names that a branch already
-has when it's subscribed to.
+The reader's side of the lock is only tested: that `subscribe` and `receive` take their steps and
+come to an end, that a waiting console is woken, and timeouts and canceling. So is which names and
+branches are well formed.
 
 - subscribers.tests compares each delivery with a plain log of everything published, over generated
   steps that also publish in the middle of a delivery.
-- directories.tests compares the tree of names with a plain list.
-- tests/flood.stet has consoles check those rules while several threads publish. It runs in
+- tests/flood.stet has consoles check the spec's rules while several threads publish. It runs in
   simulation, and on real threads with up to a million names.
-- mailboxes.tests checks that a mailbox allocates nothing once it's open. The times above were
-  measured, and no test holds the code to them.
-
-The package's indexes and counters are checked at run time.
+- bus.tests counts how many values visit the mailboxes of consoles that have fallen behind. It also
+  checks that publishing allocates nothing, and that the bus's memory stays fixed while consoles
+  come and go. mailboxes.tests checks that reading allocates nothing once a mailbox is open.
+- test/stalled_consoles.stet fails if the built bus publishes ten times as slowly beside 1,000
+  stalled consoles as it does alone. No test holds the code to the times in the tables above.
