@@ -333,3 +333,41 @@ test "a console in an isolated call doesn't carry its last delivery through each
 
   expect Telemetry.collect.calls.all(call => call.args.tray.latest.is_empty())
 }
+
+// Draws for 2 ms after each delivery, and by then there's news again, as there is in a flood from
+// another thread. Returns how many it drew before it was canceled, or else 500.
+fn plot_flood(timeout: Duration) -> Int {
+  var console = opened("wheel")
+  for count in 0..500 {
+    publish("wheel", count)
+    _ = next(edit console, timeout) catch tasks.CancelReason(_) { return count }
+    sim.block_core(2ms)
+  }
+
+  500
+}
+
+test "a console that always has news lets the other consoles on its thread read" {
+  sim.set_max_delay(0ms)
+  timeout = each(forever, 1s, 0s)
+  var display = opened("heater")
+  start = Clock.monotonic()
+  ((delivery, delay), _) = tasks.all(
+    () => (next(edit display, forever), Clock.monotonic() - start),
+    () => {
+      _ = tasks.sleep(1ms)
+      publish("heater", 1, :critical)
+      _ = plot_flood(timeout)
+    },
+  )
+
+  expect delivery == "changes heater=1"
+  expect delay < 20ms
+}
+
+test "a console that always has news can be canceled by another task on its thread" {
+  sim.set_max_delay(0ms)
+  timeout = each(forever, 1s, 0s)
+  (_, drawn_count) = tasks.race(() => tasks.sleep(10ms), () => plot_flood(timeout))
+  expect drawn_count < 20
+}
