@@ -83,6 +83,8 @@ pub fn Subscriber.receive(edit self, bus: port Bus<T>, timeout: Duration = forev
   // The opening picture was collected on subscribing.
   if not replace(edit @has_received, true) { return true }
 
+  // In a flood there's no need to wait, so without this the thread's other tasks would never run.
+  _ = tasks.yield_now()
   if timeout > 0s {
     _ = @ticket.key.wait_until(timeout, () => bus.is_ready_or_wake(@ticket))
   }
