@@ -157,6 +157,28 @@ test "a subscriber can't read from another bus" {
   }
 }
 
+test "a subscriber's first receive refuses another bus too, and keeps the opening picture" {
+  publish("heater", 1, :critical)
+  var console = subscribe(Telemetry, [""], 4)
+  with Telemetry = Bus<Int>.new(4) {
+    publish("wheel", 2)
+    expect next(edit console) fails Problem.wrong_bus
+  }
+
+  expect next(edit console) == "opening heater=1"
+}
+
+test "a subscriber's first receive stops if it's canceled, and keeps the opening picture" {
+  publish("heater", 1, :critical)
+  var console = subscribe(Telemetry, [""], 4)
+  _ = tasks.within(1s, () => {
+    _ = tasks.sleep(2s)
+    expect next(edit console) fails tasks.CancelReason.timed_out
+  })
+
+  expect next(edit console) == "opening heater=1"
+}
+
 // Returns a console that has read its opening picture.
 fn opened(branch: Str) -> Subscriber<Int> {
   var console = subscribe(Telemetry, [branch], 4)
