@@ -179,6 +179,32 @@ test "a subscriber's first receive stops if it's canceled, and keeps the opening
   expect next(edit console) == "opening heater=1"
 }
 
+test "a receive that's misdirected or canceled always fails, and the stream goes on after it" {
+  timeout = each(0s, 1s, forever)
+  stream = ["opening heater=1", "changes heater=2", "closed", "closed"]
+  publish("heater", 1)
+  var console = subscribe(Telemetry, [""], 4)
+  publish("heater", 2, :critical)
+  Telemetry.close()
+
+  (mishap_at, is_canceled) = (each(0..stream.size), each(false, true))
+  for at, delivery in stream {
+    if at == mishap_at and is_canceled {
+      _ = tasks.within(1s, () => {
+        _ = tasks.sleep(2s)
+        expect next(edit console, timeout) fails tasks.CancelReason.timed_out
+      })
+    } else if at == mishap_at {
+      with Telemetry = Bus<Int>.new(4) {
+        _same_seat = subscribe(Telemetry, [""], 4)
+        expect next(edit console, timeout) fails Problem.wrong_bus
+      }
+    }
+
+    expect next(edit console, timeout) == delivery
+  }
+}
+
 // Returns a console that has read its opening picture.
 fn opened(branch: Str) -> Subscriber<Int> {
   var console = subscribe(Telemetry, [branch], 4)
