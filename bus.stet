@@ -231,6 +231,8 @@ internal fn Bus.detach(edit self, ticket: Ticket) -> Subscription<T> fails Probl
   @subscriptions.remove(ticket) else fail Problem.wrong_bus
 }
 
+internal fn Bus.has_subscriber(self, ticket: Ticket) -> Bool { @subscriptions.has(ticket) }
+
 // Returns true if there's something to read or the bus is closed, and otherwise asks for a wake.
 internal fn Bus.is_ready_or_wake(edit self, ticket: Ticket) -> Bool fails Problem {
   if not @subscriptions.has(ticket) { fail Problem.wrong_bus }

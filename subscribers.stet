@@ -80,17 +80,19 @@ fn attach<T: Plain>(bus: port Bus<T>, branches: [Str], alarm_capacity: Size) -> 
 // fails, and leaves what's unread in the mailbox.
 pub fn Subscriber.receive(edit self, bus: port Bus<T>, timeout: Duration = forever) -> Bool
     fails Problem | tasks.CancelReason uses tasks {
-  // The opening picture was collected on subscribing.
-  if not replace(edit @has_received, true) { return true }
-
   // In a flood there's no need to wait, so without this the thread's other tasks would never run.
   _ = tasks.yield_now()
-  if timeout > 0s {
+  if @has_received and timeout > 0s {
     _ = @ticket.key.wait_until(timeout, () => bus.is_ready_or_wake(@ticket))
   }
 
   if tasks.cancel_reason() is some(reason) { fail reason }
-  @collect(bus) is not :ended
+  if @has_received { return @collect(bus) is not :ended }
+
+  // The opening picture was collected on subscribing.
+  if not bus.has_subscriber(@ticket) { fail Problem.wrong_bus }
+  @has_received = true
+  true
 }
 
 // Returns what the last `receive` got.
