@@ -353,6 +353,28 @@ test "publishing goes on during a picture, and what comes after its instant is i
   }
 }
 
+test "a picture pauses for publishers after each step, even once its console's deadline has passed" {
+  sim.set_max_delay(0ms)
+  with Telemetry = bus_with_short_steps(2000) {
+    for n in 0..2000 { publish("sensor/{n}", 0) }
+    var console = subscribe(Telemetry, [""], 0)
+    _ = next(edit console)
+    publish("sensor/500", 1, :critical)
+
+    is_opening = each(false, true)
+    steps_before = Telemetry.collect.calls.size
+    start = Clock.monotonic()
+    _ = tasks.within(each(1s, 2ms), () => {
+      if is_opening { console = subscribe(Telemetry, [""], 0) } else { _ = next(edit console) }
+    })
+
+    // A simulated sleep lasts at least a millisecond.
+    pause_count = Telemetry.collect.calls.size - steps_before - 1
+    expect pause_count > 5
+    expect Clock.monotonic() - start >= 1ms * pause_count
+  }
+}
+
 test "a name that's added after subscribing is delivered, even if a later one had a value first" {
   var console = opened("sat1")
   _ = Telemetry.register("sat1/wheel")
