@@ -114,10 +114,15 @@ pub fn Subscriber.unsubscribe(take self, bus: port Bus<T>) fails Problem { _ = b
 fn Subscriber.collect(edit self, bus: port Bus<T>) -> Collected {
   // In a worker or an isolated call, the runtime copies the tray's contents at every step.
   @tray.clear()
+  var can_pause = true
   loop {
     collected = @collect_once(bus)
     if collected is not :unfinished { return collected }
-    if not tasks.is_canceled() { _ = tasks.sleep(pause_between_steps) }
+
+    // A canceled task can sleep in a cleanup for 5 s. After that, it's stopped if it keeps trying.
+    if can_pause {
+      can_pause = as_cleanup(() => tasks.sleep(pause_between_steps)) is :woke
+    }
   }
 }
 
