@@ -326,6 +326,17 @@ test "with_subscription unsubscribes, whether its body returns or fails" {
   expect Telemetry.detach.calls.size == 2
 }
 
+test "a console that keeps crashing and being restarted leaves no mailboxes behind" {
+  sim.allow_panics(3)
+  for _ in 0..3 {
+    tasks.isolated(() => with_subscription(Telemetry, [""], 4, _ => {
+      panic("the screen broke")
+    })) catch tasks.StopReport(_) {}
+  }
+
+  expect subscribe(Telemetry, [""], 4).ticket.seat == 0
+}
+
 test "publishing goes on during a picture, and what comes after its instant is in the stream" {
   sim.set_max_delay(0ms)
   with Telemetry = bus_with_short_steps(1000) {
