@@ -337,6 +337,47 @@ test "a console that keeps crashing and being restarted leaves no mailboxes behi
   expect subscribe(Telemetry, [""], 4).ticket.seat == 0
 }
 
+type Ending = returning | failing | canceled | panicking | panicking_in_a_subtask
+type Endings = List<Ending> where it.size <= 12
+
+// Subscribes in a unit of work, and publishes its seat in two alarm changes before it ends.
+fn visit(ending: Ending) {
+  tasks.isolated(() => tasks.limit_waits(1m, () => {
+    with_subscription(Telemetry, ["screen"], 4, (edit console) => {
+      publish("seat", console.ticket.seat, :critical)
+      publish("seat", console.ticket.seat, :normal)
+      _ = tasks.sleep(1s)
+      expect next(edit console) == "opening " and next(edit console) == "changes "
+      match ending {
+        :returning => {}
+        :failing => fail ScreenBroke {}
+        :canceled => _ = next(edit console, forever)
+        :panicking => panic("the screen broke")
+        :panicking_in_a_subtask => tasks.each_index(2, _ => panic("the screen broke"))
+      }
+    })
+  })) catch _ {}
+}
+
+test "however consoles end, they give up their seats, and no other console does" (
+  endings: Endings,
+) {
+  sim.allow_panics(endings.count(ending => ending is :panicking | :panicking_in_a_subtask))
+  var by_hand = opened("seat")
+
+  // This one outlasts the others, which come two at a time.
+  tasks.isolated(() => with_subscription(Telemetry, ["seat"], 24, (edit console) => {
+    _ = next(edit console)
+    _ = tasks.map(endings, max_tasks: 2, ending => visit(ending))
+    expect console.receive(Telemetry, 0s)
+    :changes(seats) = console.delivery() else panic("the queue has room for them all")
+    expect seats.size == 2 * endings.size
+    expect seats.all(seat => seat.value < 4)
+  }))
+
+  expect by_hand.receive(Telemetry, 0s)
+}
+
 test "publishing goes on during a picture, and what comes after its instant is in the stream" {
   sim.set_max_delay(0ms)
   with Telemetry = bus_with_short_steps(1000) {
