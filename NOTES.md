@@ -42,5 +42,5 @@
   them is left for the next.
 - A closed bus refuses to publish. A late subscriber gets the final picture, and then the end.
 - A topic or a subscriber is refused by any bus but its own.
-- A subscriber that's dropped without unsubscribing, as after a panic, keeps its mailbox for as long
-  as the bus lasts.
+- If a panic or a limit stops `with_subscription`, its mailbox is freed when anyone next subscribes.
+  A subscriber from `subscribe` keeps its mailbox until it's unsubscribed, even if it's dropped.

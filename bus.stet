@@ -45,8 +45,9 @@ pub unique port type Bus<T: Plain> {
   // A topic's name never changes.
   claim every method { (old @directory.names).is_prefix_of(@directory.names) }
 
-  // Only a subscriber's own calls change what it has been given, or the instant that it's reading.
-  claim every method except [attach, detach, collect] {
+  // Only a subscriber's own calls change what it has been given, or the instant that it's reading,
+  // until it's abandoned.
+  claim every method except [attach, detach, detach_abandoned, collect] {
     @subscriptions.continue_from(old @subscriptions)
   }
 
@@ -229,6 +230,13 @@ internal fn Bus.detach(edit self, ticket: Ticket) -> Subscription<T> fails Probl
   }
 
   @subscriptions.remove(ticket) else fail Problem.wrong_bus
+}
+
+// Frees the mailboxes of consoles that were stopped before they could unsubscribe.
+internal fn Bus.detach_abandoned(edit self) uses tasks {
+  claim @subscriptions.has_lost_only_owned(old @subscriptions)
+
+  @subscriptions.remove_abandoned()
 }
 
 internal fn Bus.has_subscriber(self, ticket: Ticket) -> Bool { @subscriptions.has(ticket) }

@@ -34,14 +34,16 @@ pub data Overflow<T: Plain> {
   picture: [Update<T>],
 }
 
-// Subscribes for as long as `body` runs, and unsubscribes when it returns or fails.
+// Subscribes for as long as `body` runs, and unsubscribes when it returns or fails. If a panic or a
+// limit stops it, its mailbox is freed when anyone next subscribes.
 pub fn with_subscription<T: Plain, R: Owned, E>(
   bus: port Bus<T>,
   branches: [Str],
   alarm_capacity: Size,
   body: fn(edit Subscriber<T>) -> R fails E,
 ) -> R fails Problem | E uses tasks {
-  var subscriber = subscribe(bus, branches, alarm_capacity)
+  var subscriber = attach(bus, branches, alarm_capacity, tasks.current_unit())
+  _ = subscriber.collect(bus)
   outcome = body(edit subscriber) catch failure {
     subscriber.unsubscribe(bus)
     fail failure
@@ -62,13 +64,21 @@ pub fn subscribe<T: Plain>(bus: port Bus<T>, branches: [Str], alarm_capacity: Si
   subscriber
 }
 
-fn attach<T: Plain>(bus: port Bus<T>, branches: [Str], alarm_capacity: Size) -> Subscriber<T> {
+// A subscriber that its caller keeps has no owner, since it may be handed on to other work.
+fn attach<T: Plain>(
+  bus: port Bus<T>,
+  branches: [Str],
+  alarm_capacity: Size,
+  owner: tasks.UnitId? = none,
+) -> Subscriber<T> {
   for branch in branches {
     if not names.is_branch(branch) { fail Problem.invalid_name(branch) }
   }
 
+  // A cleanup can't call a port that's a parameter, so newcomers tidy up after those that crashed.
+  bus.detach_abandoned()
   Subscriber {
-    ticket: bus.attach(Subscription.new(branches, alarm_capacity)),
+    ticket: bus.attach(Subscription.new(branches, alarm_capacity, owner)),
     tray: Tray.new(alarm_capacity),
   }
 }

@@ -21,6 +21,8 @@ pub type Collected = delivered | unfinished | ended
 pub type Subscription<T: Plain> {
   // This identifies the subscription, and its reader waits on it.
   pub readonly key: tasks.Notify,
+  // The unit of work that it mustn't outlast, if there is one.
+  pub readonly owner: tasks.UnitId?,
   // A bus numbers its subscriptions as they're added.
   number: Int = 0,
   pub readonly is_reader_waiting: Bool = false,
@@ -58,6 +60,7 @@ pub spec fn Subscription.follows(self, values: Table<T>) -> Bool {
 // Whether it's still the same subscriber's, and has delivered nothing since.
 pub spec fn Subscription.continues(self, before: Subscription<T>) -> Bool {
   @key == before.key
+    and @owner == before.owner
     and identical(@branches, before.branches)
     and @mailbox.alarm_capacity == before.mailbox.alarm_capacity
     and identical(@last_delivery, before.last_delivery)
@@ -74,14 +77,21 @@ pub fn Subscription.is_new(self) -> Bool {
     and not @is_reader_waiting
 }
 
-pub fn Subscription.new(branches: [Str], alarm_capacity: Size) -> Subscription<T> uses tasks {
-  claim result.is_new() and result.mailbox.alarm_capacity == alarm_capacity
+pub fn Subscription.new(
+  branches: [Str],
+  alarm_capacity: Size,
+  owner: tasks.UnitId? = none,
+) -> Subscription<T> uses tasks {
+  claim result.is_new()
+    and result.mailbox.alarm_capacity == alarm_capacity
+    and result.owner == owner
   claim every branch: Text {
     result.branches.has(branch) == any chosen in branches { chosen == branch }
   }
 
   Subscription {
     key: tasks.Notify.new(),
+    owner,
     mailbox: Mailbox.new(alarm_capacity),
     branches: Set.of(branches.map(branch => Text(branch))),
   }
@@ -320,6 +330,25 @@ pub fn Subscriptions.remove(edit self, ticket: Ticket) -> Subscription<T>? {
   )
 
   if @has(ticket) { @seats[ticket.seat].take() } else { none }
+}
+
+// Removes the subscriptions whose owners have ended.
+pub fn Subscriptions.remove_abandoned(edit self) uses tasks {
+  claim @has_lost_only_owned(old self)
+
+  for edit seated in @seats {
+    if seated is some(subscription) and subscription.owner is some(owner) and owner.has_ended() {
+      seated = none
+    }
+  }
+}
+
+// Whether each seat is just as it was, or else had a subscription with an owner and is now free.
+pub spec fn Subscriptions.has_lost_only_owned(self, before: Subscriptions<T>) -> Bool {
+  @seats.size == before.seats.size and every seat, seated in @seats {
+    identical(seated, before.seats[seat])
+      or seated is none and before.seats[seat] is some(was) and was.owner is not none
+  }
 }
 
 // Returns true if there's something to read or the bus is closed, and otherwise asks for a wake.
