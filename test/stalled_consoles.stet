@@ -1,6 +1,6 @@
 // Checks that the built bus publishes about as quickly beside a thousand consoles that have fallen
-// behind as it does alone. If each value visited their mailboxes, it would be thousands of times
-// slower, so the limit can leave room for a busy machine.
+// behind as it does without them. If each value visited their mailboxes, it would be about a
+// hundred times slower or worse, so the limit can leave room for a busy machine.
 
 import clock { FineClock }
 import telemetry { Bus, Sample }
@@ -11,18 +11,25 @@ const name_count = 2000
 const stalled_count = 1000
 const most_slowdown = 10
 
+// A plotter watches every name, and reads after each frame.
+data Case { frame_size: Size, has_plotter: Bool }
+
 fn main() {
   for frame_size in [1, 100] {
-    alone = quickest_pass(0, frame_size)
-    beside = quickest_pass(stalled_count, frame_size)
-    Console.print("{frame_size} at a time, a pass took {alone} ns alone, and then {beside} ns")
-    if beside > most_slowdown * alone { panic("stalled consoles slow publishing down") }
+    for has_plotter in [false, true] { compare(Case { frame_size, has_plotter }) }
   }
+}
+
+fn compare(case: Case) {
+  alone = quickest_pass(case, 0)
+  beside = quickest_pass(case, stalled_count)
+  Console.print("{case}: a pass took {alone} ns alone, and then {beside} ns")
+  if beside > most_slowdown * alone { panic("stalled consoles slow publishing down") }
 }
 
 // Returns the nanoseconds that it takes to publish under every name. A pass is far shorter than a
 // time slice, so the quickest of many wasn't interrupted.
-fn quickest_pass(console_count: Size, frame_size: Size) -> Int {
+fn quickest_pass(case: Case, console_count: Size) -> Int {
   with Telemetry = Bus<F64>.new(name_count) {
     samples = List.filled_by(name_count, n => Sample {
       topic: Telemetry.register("sat/{n}"),
@@ -30,9 +37,14 @@ fn quickest_pass(console_count: Size, frame_size: Size) -> Int {
     })
 
     _stalled = List.filled_by(console_count, _ => telemetry.subscribe(Telemetry, [""], 4))
+    var plotter = telemetry.subscribe(Telemetry, if case.has_plotter { [""] } else { [] }, 4)
     times = List.filled_by(200, _ => {
       start = FineClock.nanos()
-      for frame in samples.chunks(frame_size) { publish(frame) }
+      for frame in samples.chunks(case.frame_size) {
+        publish(frame)
+        if case.has_plotter { _ = plotter.receive(Telemetry, 0s) }
+      }
+
       FineClock.nanos() - start
     })
 
