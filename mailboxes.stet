@@ -85,6 +85,10 @@ pub fn Tray.put_in_order(edit self) {
 // aren't unread are always armed.
 pub data Watch { page: Page, members: u64 = 0, unread: u64 = 0, owed: u64 = 0 }
 
+pub spec fn has_more_unread(watch: Watch, before: Watch) -> Bool {
+  before.unread & ~watch.unread == 0 and watch.unread != before.unread
+}
+
 pub type Mailbox<T: Plain> {
   pub readonly alarm_capacity: Size,
   pub readonly alarms: List<Update<T>>,

@@ -130,6 +130,12 @@ inline fn Subscription.post(edit self, at: u32, update: Update<T>, values: Table
     if id / 64 == update.topic_id / 64 { has_bit(result, id % 64) == @mailbox.awaits(id) }
   }
 
+  // Once a mailbox is behind, each routine value that visits it marks more of the page. So it's
+  // visited only a few times before its reader catches up, whatever other consoles do.
+  claim if update.level == update.previous_level and (old @mailbox).has_unread() {
+    mailboxes.has_more_unread(@mailbox.watches[at], (old @mailbox.watches)[at])
+  }
+
   @mailbox.post(at, update, values)
   if @mailbox.has_unread() { wake(edit @is_reader_waiting, @key) }
   watch = @mailbox.watches[at]

@@ -11,12 +11,22 @@ const name_count = 2000
 const stalled_count = 1000
 const most_slowdown = 10
 
+// What the stalled consoles watch. One name in every busy_spacing is under "busy", and has a value
+// in each pass. Those between are under "idle", and only the first of them ever has a value.
+table Stalled | branch: Str | busy_spacing: Size {
+  all_busy    | ""          | 1
+  mostly_idle | ""          | 64
+  all_idle    | "idle"      | 2
+}
+
 // A plotter watches every name, and reads after each frame.
-data Case { frame_size: Size, has_plotter: Bool }
+data Case { stalled: Stalled, frame_size: Size, has_plotter: Bool }
 
 fn main() {
-  for frame_size in [1, 100] {
-    for has_plotter in [false, true] { compare(Case { frame_size, has_plotter }) }
+  for stalled in Stalled.all {
+    for frame_size in [1, 100] {
+      for has_plotter in [false, true] { compare(Case { stalled, frame_size, has_plotter }) }
+    }
   }
 }
 
@@ -27,16 +37,23 @@ fn compare(case: Case) {
   if beside > most_slowdown * alone { panic("stalled consoles slow publishing down") }
 }
 
-// Returns the nanoseconds that it takes to publish under every name. A pass is far shorter than a
-// time slice, so the quickest of many wasn't interrupted.
+// Returns the nanoseconds that it takes to publish under every busy name. A pass is far shorter
+// than a time slice, so the quickest of many wasn't interrupted.
 fn quickest_pass(case: Case, console_count: Size) -> Int {
   with Telemetry = Bus<F64>.new(name_count) {
-    samples = List.filled_by(name_count, n => Sample {
-      topic: Telemetry.register("sat/{n}"),
-      value: F64(n),
-    })
+    var samples = List<Sample<F64>>()
+    for n in 0..name_count {
+      is_busy = n % case.stalled.busy_spacing == 0
+      topic = Telemetry.register(if is_busy { "busy/{n}" } else { "idle/{n}" })
+      if is_busy { samples.push(Sample { topic, value: F64(n) }) }
+    }
 
-    _stalled = List.filled_by(console_count, _ => telemetry.subscribe(Telemetry, [""], 4))
+    _stalled =
+      List.filled_by(console_count, _ => telemetry.subscribe(Telemetry, [case.stalled.branch], 4))
+    if case.stalled.busy_spacing > 1 {
+      Telemetry.publish(Telemetry.register("idle/1"), 0.0, :normal)
+    }
+
     var plotter = telemetry.subscribe(Telemetry, if case.has_plotter { [""] } else { [] }, 4)
     times = List.filled_by(200, _ => {
       start = FineClock.nanos()
