@@ -83,6 +83,14 @@ test "publishing allocates nothing, however far behind the consoles are" {
   expect allocated == 0
 }
 
+test "catching up allocates nothing, even for many consoles that had stopped listening" {
+  var bench = Bench.new()
+  var consoles = List.filled_by(20, _ => bench.open(Subscription.new([""], 4)))
+  _ = bench.flood()
+  expect sim.bytes_allocated(() => for edit console in consoles { bench.read(edit console) }) == 0
+  expect consoles.all(console => console.tray.latest.size == name_count)
+}
+
 // If the bus kept anything of a console that had left, one of its lists would soon have to grow.
 test "the bus's memory stays fixed while consoles come and go" {
   var bench = Bench.new()

@@ -85,6 +85,9 @@ pub fn Tray.put_in_order(edit self) {
 // aren't unread are always armed.
 pub data Watch { page: Page, members: u64 = 0, unread: u64 = 0, owed: u64 = 0 }
 
+// Returns the topics whose next value the mailbox has to hear of, even if that's routine.
+pub fn Watch.awaited(self) -> u64 { @members & ~@unread }
+
 pub spec fn has_more_unread(watch: Watch, before: Watch) -> Bool {
   before.unread & ~watch.unread == 0 and watch.unread != before.unread
 }
@@ -99,7 +102,7 @@ pub type Mailbox<T: Plain> {
   pub readonly positions: ProofOnly<SpecMap<Page, u32>> = proof_only(SpecMap<Page, u32>()),
   watched_count: Size = 0,
   // The positions of the watches that have something unread.
-  unread_watches: List<u32> = [],
+  pub readonly unread_watches: List<u32> = [],
   // The table's last sequence at the last cut, or none before the first.
   pub readonly cut_sequence: Int? = none,
   // What the last cut was of, if there has been one.
@@ -194,6 +197,21 @@ pub spec fn Mailbox.is_unread(self, id: TopicId) -> Bool {
 // The mailbox has to hear of this topic's next value, even if that's routine.
 pub spec fn Mailbox.awaits(self, id: TopicId) -> Bool { @topics.has(id) and not @is_unread(id) }
 
+// It awaits some topic of this page.
+pub spec fn Mailbox.listens_to(self, page: Int) -> Bool {
+  opaque
+  @positions.get(page) is some(at) and at < @watches.size and @watches[at].awaited() != 0
+}
+
+// It watches some topics of this page, and they're all unread.
+pub spec fn Mailbox.has_marked_all(self, page: Int) -> Bool {
+  opaque
+  @positions.get(page) is some(at)
+    and at < @watches.size
+    and @watches[at].unread != 0
+    and @watches[at].awaited() == 0
+}
+
 // Whether the mailbox has missed nothing since its last cut: each watched topic that has had a
 // value is unread, and each alarm change is queued or counted.
 pub spec fn Mailbox.follows(self, history: [Update<T>]) -> Bool {
@@ -230,12 +248,20 @@ pub fn Mailbox.has_unread(self) -> Bool {
   not @unread_watches.is_empty()
 }
 
+// Returns whether it awaits any topic of this watch's page.
+pub fn Mailbox.is_listening(self, at: u32) -> Bool {
+  claim result == @listens_to(@watches[at].page)
+
+  @watches[at].awaited() != 0
+}
+
 // Adds an empty watch for a page that has none yet, and returns its position.
 internal fn Mailbox.add_watch(edit self, page: Page) -> u32 {
   proved require not @positions.has(page)
   claim identical(@positions, (old @positions).with_entry(page, result))
   claim @watches == old @watches + [Watch { page }]
   claim @is_level_with(old self) and @has_unread() == (old self).has_unread()
+  claim @listens_as(old self)
 
   @watches.push(Watch { page })
   @unread_watches.reserve(@watches.size - @unread_watches.size)
@@ -254,6 +280,8 @@ internal fn Mailbox.watch(edit self, at: u32, members: u64, edit values: Table<T
     or every update in values.history { not group.has(update.topic_id) }
   claim @follows(values.history) and @has_unread() == (old self).has_unread()
   claim @watches[at].members == (old @watches)[at].members | members
+  claim @listens_beside(old self, group.page)
+    and if (old self).listens_to(group.page) { @listens_to(group.page) }
   claim are_others_unchanged(old @watches, @watches, at)
   claim every id: TopicId {
     @topics.has(id) == ((old @topics).has(id) or group.has(id))
@@ -335,9 +363,32 @@ internal fn Mailbox.post(edit self, at: u32, update: Update<T>, values: Table<T>
   }
 
   @copy_owed(at, values)
-  @mark(at, update.topic_id)
+  @mark(at, topic)
+  proof keeps_bits(topic, @watches[at].unread)
   if update.is_alarm_change() { @queue(update) }
   proof has_heard(before, self, values.history, update)
+}
+
+// A routine value that the mailbox doesn't await has come for another console's sake, and so may
+// many more. If the mailbox is behind anyway, it marks the whole page, and so hears of no others.
+internal fn Mailbox.opt_out_if_behind(edit self, at: u32, id: TopicId, values: Table<T>) {
+  spec watch = (old @watches)[at]
+
+  proved require @positions.get(id / 64) == at and @listens_to(id / 64) and @follows(values.history)
+  claim @follows(values.history) and are_others_unchanged(old @watches, @watches, at)
+  claim if (old self).has_unread() and watch.awaited() & Group.of(id).members == 0 {
+    @watches[at].unread == watch.members and has_more_unread(@watches[at], watch)
+  } else {
+    identical(self, old self)
+  }
+
+  claim every other: TopicId {
+    if @awaits(other) { (old self).awaits(other) }
+  }
+
+  if not @has_unread() or @watches[at].awaited() & Group.of(id).members != 0 { return }
+  @copy_owed(at, values)
+  @mark(at, @watches[at].members)
 }
 
 inline fn Mailbox.queue(edit self, update: Update<T>) {
@@ -352,39 +403,37 @@ inline fn Mailbox.queue(edit self, update: Update<T>) {
   if @alarms.size < @alarm_capacity { @alarms.push(update) } else { @lost_alarms += 1 }
 }
 
-// Marks a topic as unread.
-inline fn Mailbox.mark(edit self, at: u32, id: TopicId) {
-  proved require @positions.get(id / 64) == at and @topics.has(id) and @watches[at].owed == 0
-  claim @is_unread(id) and are_others_unchanged(old @watches, @watches, at)
-  claim Group.of(id).members & ~@watches[at].unread == 0
+// Marks some of a watch's topics as unread.
+inline fn Mailbox.mark(edit self, at: u32, topics: u64) {
+  proved require at < @watches.size and @watches[at].owed == 0
+  proved require topics != 0 and topics & ~@watches[at].members == 0
+  claim are_others_unchanged(old @watches, @watches, at)
+  claim topics & ~@watches[at].unread == 0
   claim (old @watches)[at].unread & ~@watches[at].unread == 0
   claim every other: TopicId {
     if (old self).is_unread(other) { @is_unread(other) }
   }
 
-  topic = Group.of(id).members
   edit watch = @watches[at]
-  prove topic & ~watch.members == 0
   if watch.unread == 0 { @unread_watches.push(at) }
-  watch.unread = marked(watch.unread, topic, watch.members)
+  watch.unread = marked(watch.unread, topics, watch.members)
   proof few_positions(@unread_watches, @watches.size)
 
   // No other page's topics change, and this one's marks are all kept.
   proof one_watch_changes(@positions, old @watches, @watches, at)
   proof keeps_bits((old @watches)[at].unread, @watches[at].unread)
-  proof keeps_bits(topic, @watches[at].unread)
   prove every other: TopicId {
     is_owed(@positions, @watches, other) == is_owed(@positions, old @watches, other)
   }
 }
 
-// Returns a watch's unread topics, with one more of its members among them.
-fn marked(unread: u64, topic: u64, members: u64) -> u64 {
-  claim if (unread | topic) & ~members == 0 {
-    result & ~members == 0 and unread & ~result == 0 and topic & ~result == 0
+// Returns a watch's unread topics, with more of its members among them.
+fn marked(unread: u64, topics: u64, members: u64) -> u64 {
+  claim if (unread | topics) & ~members == 0 {
+    result & ~members == 0 and unread & ~result == 0 and topics & ~result == 0
   }
 
-  if (unread | topic).count_ones() > most_marked_singly { members } else { unread | topic }
+  if (unread | topics).count_ones() > most_marked_singly { members } else { unread | topics }
 }
 
 // Copies what's owed of one watch to the tray.
@@ -424,6 +473,7 @@ internal fn Mailbox.cut(edit self, edit tray: Tray<T>, edit values: Table<T>) {
   claim old @cut_sequence is none or (old @last_cut).leads_to(@last_cut)
   claim identical(@tray.alarms, old @alarms) and @tray.lost_alarms == old @lost_alarms
   claim @alarms.is_empty() and @lost_alarms == 0 and not @has_unread()
+  claim @listens_again(old self)
   claim @is_cut and identical(values.history, old values.history)
   claim every id: TopicId {
     if (old values).is_armed(id) or (old self).is_unread(id) { values.is_armed(id) }
@@ -529,6 +579,7 @@ internal fn Mailbox.gather(edit self, values: Table<T>, budget: Int) -> Bool {
   }
 
   claim every id: TopicId { @is_unread(id) == (old self).is_unread(id) }
+  claim @listens_as(old self)
 
   var spent = 0
   while @visited_count < @owed_watches.size {
@@ -546,7 +597,7 @@ internal fn Mailbox.gather(edit self, values: Table<T>, budget: Int) -> Bool {
 // Gives the reader its tray back, once everything has been gathered.
 internal fn Mailbox.hand_over(edit self, edit tray: Tray<T>) {
   proved require @is_cut and every watch in @watches { watch.owed == 0 }
-  claim not @is_cut and @is_level_with(old self)
+  claim not @is_cut and @is_level_with(old self) and @listens_as(old self)
 
   // The tray has every value that was unread at the cut, each name's once, and the alarm changes.
   claim identical(tray, old @tray) and tray.is_delivery_of(@last_cut)

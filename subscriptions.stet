@@ -68,6 +68,12 @@ pub spec fn Subscription.continues(self, before: Subscription<T>) -> Bool {
     and identical(@mailbox.last_cut, before.mailbox.last_cut)
 }
 
+// An alarm change goes to all that watch its page, and a routine value only to those that listen.
+spec fn Subscription.needs_visit(self, update: Update<T>) -> Bool {
+  page = update.topic_id / 64
+  if update.is_alarm_change() { @mailbox.positions.has(page) } else { @mailbox.listens_to(page) }
+}
+
 // Whether it has yet to be used.
 pub fn Subscription.is_new(self) -> Bool {
   @mailbox.cut_sequence is none
@@ -125,6 +131,7 @@ fn wake(edit is_reader_waiting: Bool, key: tasks.Notify) {
 inline fn Subscription.post(edit self, at: u32, update: Update<T>, values: Table<T>) -> u64 {
   proved require @mailbox.positions.get(update.topic_id / 64) == at
   proved require @mailbox.follows(values.history) and is_next(update, values.history)
+  proved require @needs_visit(update)
   claim @has_heard(old self, update, values.history)
   claim every id: TopicId {
     if id / 64 == update.topic_id / 64 { has_bit(result, id % 64) == @mailbox.awaits(id) }
@@ -136,10 +143,19 @@ inline fn Subscription.post(edit self, at: u32, update: Update<T>, values: Table
     mailboxes.has_more_unread(@mailbox.watches[at], (old @mailbox.watches)[at])
   }
 
+  if not update.is_alarm_change() { @mailbox.opt_out_if_behind(at, update.topic_id, values) }
+  spec opted = @mailbox.watches[at]
   @mailbox.post(at, update, values)
+  proof mailboxes.marks_add_up(
+    (old @mailbox.watches)[at],
+    opted,
+    @mailbox.watches[at],
+    Group.of(update.topic_id).members,
+  )
+  proof mailboxes.marking_only_quiets(old @mailbox, @mailbox, at)
+  proof mailboxes.awaited_bits(@mailbox, at)
   if @mailbox.has_unread() { wake(edit @is_reader_waiting, @key) }
-  watch = @mailbox.watches[at]
-  watch.members & ~watch.unread
+  @mailbox.watches[at].awaited()
 }
 
 // Takes one step toward the reader's next delivery, and the last step leaves that in its tray.
@@ -156,6 +172,11 @@ fn Subscription.collect(
     and @watches_as(old self)
     and not @is_reader_waiting
   claim @has_collected(old self, result, tray, values.history, is_closed)
+  claim if old @mailbox.is_cut {
+    @mailbox.listens_as(old @mailbox)
+  } else {
+    @mailbox.listens_again(old @mailbox)
+  }
 
   @is_reader_waiting = false
   if not @mailbox.is_cut {
@@ -220,9 +241,11 @@ data Watcher { seat: Size, number: Int, watch: u32 }
 pub type Subscriptions<T: Plain> {
   pub readonly seats: List<Subscription<T>?> = [],
   added_count: Int = 0,
-  // Each page's watchers. Those that have left are dropped when the page is next visited, so that
-  // leaving takes no time.
+  // Each page's watchers. Those that have left are dropped when a value next visits them, or the
+  // page gets a new one, so that leaving takes no time.
   watchers: List<List<Watcher>> = [],
+  // Those of each page's watchers that await any of its topics. Routine values visit only these.
+  listeners: List<List<Watcher>> = [],
 }
   // However many have come and gone, a page has at most one watcher for each seat.
   claim every watchers in @watchers { watchers.size <= @seats.size }
@@ -232,6 +255,8 @@ pub type Subscriptions<T: Plain> {
 
   // The rest are for the proofs, and their words are in proofs/subscriptions.stet.
   claim every page, watchers in @watchers { are_watchers(watchers, page, @seats, @added_count) }
+  claim @listeners.size == @watchers.size
+  claim every page, listeners in @listeners { are_listeners(listeners, page, @seats, @added_count) }
   claim every seated in @seats {
     if seated is some(subscription) {
       subscription.number <= @added_count
@@ -284,6 +309,7 @@ pub fn Subscriptions.new(max_names: Size) -> Subscriptions<T> {
 
   var subscriptions = Subscriptions<T> {}
   subscriptions.watchers.reserve_exact(max_names.ceil_div(page_size))
+  subscriptions.listeners.reserve_exact(max_names.ceil_div(page_size))
   subscriptions
 }
 
@@ -291,6 +317,7 @@ pub fn Subscriptions.add_page(edit self) {
   claim identical(@seats, old @seats)
 
   @watchers.push([])
+  @listeners.push([])
 }
 
 internal fn Subscriptions.add(edit self, take subscription: Subscription<T>) -> Ticket {
@@ -326,6 +353,12 @@ fn seated_at<T: Plain>(seats: [Subscription<T>?], seat: Size) -> edit Subscripti
 
 fn is_seated<T: Plain>(watcher: Watcher, seats: [Subscription<T>?]) -> Bool {
   seats[watcher.seat] is some(subscription) and subscription.number == watcher.number
+}
+
+fn is_listening<T: Plain>(watcher: Watcher, seats: [Subscription<T>?]) -> Bool {
+  seats[watcher.seat] is some(subscription)
+    and subscription.number == watcher.number
+    and subscription.mailbox.is_listening(watcher.watch)
 }
 
 pub fn Subscriptions.remove(edit self, ticket: Ticket) -> Subscription<T>? {
@@ -404,7 +437,9 @@ internal fn Subscriptions.post(edit self, update: Update<T>, edit values: Table<
   }
 
   page = Group.of(update.topic_id).page
-  (awaited, has_any_left) = post_to_watchers(edit @seats, @watchers[page], update, values)
+  audience = if update.is_alarm_change() { @watchers[page][..] } else { @listeners[page][..] }
+  (awaited, has_any_left) = post_to_watchers(edit @seats, audience, update, values)
+  @listeners[page].retain(listener => is_listening(listener, @seats))
   values.disarm(Group { page, members: ~awaited })
   if has_any_left { @drop_left(page) }
 }
@@ -417,7 +452,12 @@ inline fn post_to_watchers<T: Plain>(
   update: Update<T>,
   values: Table<T>,
 ) -> (u64, Bool) {
-  proved require are_watchers(watchers, update.topic_id / 64, seats, Int.max_value())
+  proved require if update.is_alarm_change() {
+    are_watchers(watchers, update.topic_id / 64, seats, Int.max_value())
+  } else {
+    are_listeners(watchers, update.topic_id / 64, seats, Int.max_value())
+  }
+
   proved require is_next(update, values.history)
   proved require every seated in seats {
     if seated is some(subscription) { subscription.mailbox.follows(values.history) }
@@ -466,13 +506,21 @@ inline fn post_to_watchers<T: Plain>(
     }
   }
 
+  // Those that weren't visited didn't need to be.
   prove every seated in old seats {
-    if seated is some(was) and not was.mailbox.positions.has(update.topic_id / 64) {
-      was.has_heard(was, update, values.history)
+    if seated is some(was) and not was.needs_visit(update) {
+      was.has_heard(was, update, values.history) and every id: TopicId {
+        if id / 64 == update.topic_id / 64 { not was.mailbox.awaits(id) }
+      }
     }
   } by {
     if seated is some(was) {
-      mailboxes.ignores_other_pages(was.mailbox, values.history, update)
+      mailboxes.awaits_only_where_it_listens(was.mailbox)
+      if update.is_alarm_change() {
+        mailboxes.ignores_other_pages(was.mailbox, values.history, update)
+      } else {
+        mailboxes.ignores_quiet_values(was.mailbox, values.history, values.history + [update])
+      }
     }
   }
 
@@ -484,8 +532,10 @@ inline fn Subscriptions.drop_left(edit self, page: Page) {
     and @watchers.size == old @watchers.size
     and page < @watchers.size
   claim every watcher in @watchers[page] { is_seated(watcher, @seats) }
+  claim every listener in @listeners[page] { is_seated(listener, @seats) }
 
   @watchers[page].retain(watcher => is_seated(watcher, @seats))
+  @listeners[page].retain(listener => is_seated(listener, @seats))
 }
 
 // Has each subscription watch a name that was just added, if it's in one of its branches.
@@ -536,7 +586,55 @@ internal fn Subscriptions.collect(
 
   var budget = step_size
   if not @watch_branches(seat, directory, edit values, edit budget) { return :unfinished }
-  seated_at(edit @seats, seat).collect(edit tray, edit values, is_closed, budget)
+  spec before = self
+  edit subscription = seated_at(edit @seats, seat)
+  if not subscription.mailbox.is_cut { listen_again(edit @listeners, seat, subscription) }
+  collected = subscription.collect(edit tray, edit values, is_closed, budget)
+  prove every page, listeners in @listeners {
+    are_listeners(listeners, page, @seats, @added_count)
+  } by {
+    if before.seats[seat] is some(was) { mailboxes.marked_pages_are_quiet(was.mailbox, page) }
+    adds_listener(before.listeners[page], listeners, page, before.seats, @seats, seat, @added_count)
+  }
+
+  collected
+}
+
+// A cut leaves nothing unread, so before one, a subscription goes back to the pages that it had
+// stopped listening to.
+inline fn listen_again<T: Plain>(
+  edit listeners: [List<Watcher>],
+  seat: Size,
+  subscription: Subscription<T>,
+) {
+  spec mailbox = subscription.mailbox
+
+  claim listeners.size == old listeners.size and every page, was in old listeners {
+    listeners[page]
+      == if mailbox.has_marked_all(page) and mailbox.positions.get(page) is some(at) {
+        was + [Watcher { seat, number: subscription.number, watch: at }]
+      } else {
+        was
+      }
+  }
+
+  for done, at in subscription.mailbox.unread_watches {
+    invariant listeners.size == old listeners.size and every page, was in old listeners {
+      listeners[page]
+        == if mailbox.has_marked_all(page)
+            and mailbox.positions.get(page) is some(found)
+            and (any k in 0..done { mailbox.unread_watches[k] == found }) {
+              was + [Watcher { seat, number: subscription.number, watch: found }]
+            } else {
+              was
+            }
+    }
+
+    watch = subscription.mailbox.watches[at]
+    if watch.awaited() == 0 {
+      listeners[watch.page].push(Watcher { seat, number: subscription.number, watch: at })
+    }
+  }
 }
 
 // Has a new subscription watch more of the names that were there before it, as far as the budget
@@ -601,7 +699,19 @@ fn Subscriptions.watch(edit self, seat: Size, group: Group, edit values: Table<T
     mailboxes.level_follows(was.mailbox, now.mailbox, values.history)
   }
 
-  seated_at(edit @seats, seat).mailbox.watch(at, group.members, edit values)
+  spec before = self
+  edit subscription = seated_at(edit @seats, seat)
+  was_listening = subscription.mailbox.is_listening(at)
+  subscription.mailbox.watch(at, group.members, edit values)
+  if not was_listening and subscription.mailbox.is_listening(at) {
+    @listeners[group.page].push(Watcher { seat, number: subscription.number, watch: at })
+  }
+
+  prove every page, listeners in @listeners {
+    are_listeners(listeners, page, @seats, @added_count)
+  } by {
+    adds_listener(before.listeners[page], listeners, page, before.seats, @seats, seat, @added_count)
+  }
 }
 
 // Returns the position of a subscription's watch of a page, and adds that if it has none.
@@ -621,6 +731,7 @@ inline fn Subscriptions.watch_page(edit self, seat: Size, page: Page) -> u32 {
   edit subscription = seated_at(edit @seats, seat)
   at = subscription.mailbox.add_watch(page)
   @watchers[page].push(Watcher { seat, number: subscription.number, watch: at })
+  @listeners[page].reserve(@watchers[page].size - @listeners[page].size)
   proof pigeonhole_in_range(@watchers[page], watcher => watcher.seat, 0, @seats.size)
   at
 }

@@ -435,6 +435,29 @@ test "a name that's added after subscribing is delivered, even if a later one ha
   expect next(edit console) == "changes sat1/wheel=2"
 }
 
+test "a console that's far behind gets a name that's added beside those it hasn't read" {
+  var console = opened("")
+  for name in ["a", "b", "c"] { publish(name, 1) }
+  publish("d", 2)
+  expect next(edit console) == "changes a=1 b=1 c=1 d=2"
+  publish("b", 3)
+  expect next(edit console) == "changes b=3"
+}
+
+test "a console that's behind gets just what changed, while a plotter reads the names beside it" {
+  for name in ["slow/heater", "slow/valve"] { publish(name, 0) }
+  var display = opened("slow"), plotter = opened("wheel")
+  for round in 1..=2 {
+    publish("slow/heater", round)
+    for value in 1..=3 {
+      publish("wheel", value)
+      expect next(edit plotter) == "changes wheel={value}"
+    }
+
+    expect next(edit display) == "changes slow/heater={round}"
+  }
+}
+
 test "a subscriber that takes another's place gets nothing from the other's branches" {
   publish("sat1/wheel", 1)
   publish("sat2/wheel", 2)

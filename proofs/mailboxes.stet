@@ -187,6 +187,44 @@ pub spec fn Mailbox.is_level_with(self, other: Mailbox<T>) -> Bool {
     and every id: TopicId { @is_unread(id) == other.is_unread(id) }
 }
 
+// Whether it listens to just the pages that it did before.
+pub spec fn Mailbox.listens_as(self, before: Mailbox<T>) -> Bool {
+  every page: Int { @listens_to(page) == before.listens_to(page) }
+}
+
+// The same, but leaving one page out.
+pub spec fn Mailbox.listens_beside(self, before: Mailbox<T>, changed_page: Int) -> Bool {
+  every page: Int {
+    page == changed_page or @listens_to(page) == before.listens_to(page)
+  }
+}
+
+// Whether it has also gone back to the pages that it had all marked.
+pub spec fn Mailbox.listens_again(self, before: Mailbox<T>) -> Bool {
+  every page: Int {
+    @listens_to(page) == (before.listens_to(page) or before.has_marked_all(page))
+  }
+}
+
+// Whether it has at most stopped listening to one page.
+pub spec fn Mailbox.listens_less(self, before: Mailbox<T>, page: Int) -> Bool {
+  @listens_beside(before, page) and (before.listens_to(page) or not @listens_to(page))
+}
+
+pub proof fn marking_only_quiets<T: Plain>(before: Mailbox<T>, after: Mailbox<T>, at: Int) {
+  require 0 <= at < before.watches.size, identical(after.positions, before.positions)
+  require are_others_unchanged(before.watches, after.watches, at)
+  require after.watches[at].members == before.watches[at].members
+  require before.watches[at].unread & ~after.watches[at].unread == 0
+  claim after.listens_less(before, before.watches[at].page)
+}
+
+pub proof fn marked_pages_are_quiet<T: Plain>(mailbox: Mailbox<T>, page: Int) {
+  claim if mailbox.has_marked_all(page) {
+    mailbox.positions.has(page) and not mailbox.listens_to(page)
+  }
+}
+
 pub proof fn level_follows<T: Plain>(before: Mailbox<T>, after: Mailbox<T>, history: [Update<T>]) {
   require after.is_level_with(before), before.follows(history)
   claim after.follows(history)
@@ -200,6 +238,12 @@ pub proof fn ignores_other_pages<T: Plain>(
   require mailbox.follows(history), is_history(history), is_next(update, history)
   require not mailbox.positions.has(update.topic_id / 64)
   claim mailbox.follows(history + [update]) and not mailbox.topics.has(update.topic_id)
+}
+
+pub proof fn awaits_only_where_it_listens<T: Plain>(mailbox: Mailbox<T>) {
+  claim every id: TopicId {
+    if mailbox.awaits(id) { mailbox.listens_to(id / 64) }
+  }
 }
 
 // A mailbox needn't hear of routine values that it doesn't await.
@@ -239,7 +283,26 @@ proof fn one_watch_changes(
   }
 }
 
-// Both of these spare the prover a long search among bits.
+// These spare the prover a long search among bits.
+pub proof fn awaited_bits<T: Plain>(mailbox: Mailbox<T>, at: Int) {
+  require 0 <= at < mailbox.watches.size
+  claim every id: TopicId {
+    if id / 64 == mailbox.watches[at].page {
+      has_bit(mailbox.watches[at].awaited(), id % 64) == mailbox.awaits(id)
+    }
+  }
+}
+
+pub proof fn marks_add_up(first: Watch, second: Watch, third: Watch, topic: u64) {
+  require first == second or has_more_unread(second, first)
+  require second.unread & ~third.unread == 0
+  claim first.unread & ~third.unread == 0
+  claim if first.awaited() & topic != 0 { first.members & topic != 0 }
+  claim if first != second or first.awaited() & topic != 0 and topic & ~third.unread == 0 {
+    has_more_unread(third, first)
+  }
+}
+
 proof fn joins_bits(before: u64, more: u64) {
   claim every k in 0..64 {
     has_bit(more & ~before, k) == (has_bit(more, k) and not has_bit(before, k))

@@ -28,6 +28,75 @@ spec fn are_watchers<T: Plain>(
     }
 }
 
+// Whether a page's listeners are just the subscriptions that listen to it, and some that have left.
+spec fn are_listeners<T: Plain>(
+  listeners: [Watcher],
+  page: Int,
+  seats: [Subscription<T>?],
+  added_count: Int,
+) -> Bool {
+  listeners.all_distinct(listener => listener.seat)
+    and (every listener in listeners {
+      listener.seat < seats.size
+        and listener.number <= added_count
+        and if seats[listener.seat] is some(subscription) {
+          if subscription.number == listener.number {
+            subscription.mailbox.positions.get(page) == listener.watch
+              and subscription.mailbox.listens_to(page)
+          } else {
+            not subscription.mailbox.positions.has(page)
+          }
+        } else {
+          true
+        }
+    })
+    and every seat, seated in seats {
+      if seated is some(subscription) and subscription.mailbox.listens_to(page) {
+        any listener in listeners {
+          listener.seat == seat and listener.number == subscription.number
+        }
+      }
+    }
+}
+
+// One subscription may have begun to listen to a page, and then it's been added to the listeners.
+proof fn adds_listener<T: Plain>(
+  before: [Watcher],
+  after: [Watcher],
+  page: Int,
+  earlier_seats: [Subscription<T>?],
+  seats: [Subscription<T>?],
+  seat: Size,
+  added_count: Int,
+) {
+  require are_listeners(before, page, earlier_seats, added_count)
+  require seats.size == earlier_seats.size,
+    seat < seats.size,
+    every other, seated in seats { other == seat or identical(seated, earlier_seats[other]) }
+  require earlier_seats[seat] is some(was)
+    and seats[seat] is some(now)
+    and now.number == was.number <= added_count
+    and identical(now.mailbox.positions, was.mailbox.positions)
+    and if now.mailbox.listens_to(page) == was.mailbox.listens_to(page) {
+      after == before
+    } else {
+      now.mailbox.listens_to(page)
+        and now.mailbox.positions.get(page) is some(at)
+        and after == before + [Watcher { seat, number: now.number, watch: at }]
+    }
+
+  claim are_listeners(after, page, seats, added_count)
+}
+
+// However many have come and gone, a page has at most one listener for each seat.
+internal proof fn listeners_are_few<T: Plain>(subscriptions: Subscriptions<T>) {
+  claim every listeners in subscriptions.listeners {
+    listeners.size <= subscriptions.seats.size
+  } by {
+    pigeonhole_in_range(listeners, listener => listener.seat, 0, subscriptions.seats.size)
+  }
+}
+
 pub spec fn is_awaited<T: Plain>(seats: [Subscription<T>?], id: TopicId) -> Bool {
   any seated in seats {
     seated is some(subscription) and subscription.mailbox.awaits(id)
@@ -75,6 +144,7 @@ pub spec fn Subscription.has_heard(
     and @watches_as(before)
     and (before.is_reader_waiting or not @is_reader_waiting)
     and @mailbox.follows(history + [update])
+    and @mailbox.listens_less(before.mailbox, update.topic_id / 64)
     and every id: TopicId {
       if @mailbox.awaits(id) { before.mailbox.awaits(id) and id != update.topic_id }
     }
