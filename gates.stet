@@ -72,10 +72,6 @@ inline fn set_eight_armed(edit page: [Gate], at: Size, members: u64, is_armed: B
   page.store_le64(at, changed)
   proof bytes_of_word(before, at)
   proof bytes_of_word(page, at)
-
-  prove every k in at..at + 8 {
-    page[k] == byte_of(changed, k - at) and before[k] == byte_of(word, k - at)
-  }
 }
 
 inline fn with_eight_armed(word: u64, choice: u8, is_armed: Bool) -> u64 {

@@ -65,7 +65,6 @@ internal proof fn leaves_no_gap<T: Plain>(
   has_only_what_was_published(delivery, previous, cut)
   histories.latest_is_last(cut.history, id)
   if previous is some(earlier) {
-    histories.latest_is_last(earlier.history, id)
     histories.alarms_are_all(cut.history, cut.topics, earlier.history.size)
   }
 }

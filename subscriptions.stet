@@ -655,7 +655,6 @@ fn Subscriptions.watch_branches(
 
   loop {
     invariant @follow(values) and values.is_armed_after(old values) and @continue_from(old self)
-    invariant @has_waiting() == (old self).has_waiting() and @seats.size == old @seats.size
     invariant @watch_their_branches(directory)
 
     edit subscription = seated_at(edit @seats, seat)

@@ -208,7 +208,6 @@ internal fn Table.store(edit self, update: Update<T>) {
 
   // The gate gives both of the update's levels back.
   prove identical(value_in(@slots, @gates, id), update)
-  proof histories.after_next(@history, update)
   @history = proof_only(@history + [update])
 }
 

@@ -77,18 +77,6 @@ proof fn below_by_parts(name: [u8], branch: [u8]) {
 
   // Splitting at the slash after the branch gives the branch's parts, and then the rest.
   if is_below(name, branch) { parts_join(branch, '/', name[branch.size + 1..]) }
-
-  if is_above(path_of(branch), path_of(name)) {
-    joined_starts_with(path_of(name), path_of(branch).size)
-  }
-}
-
-proof fn joined_starts_with(path: [[u8]], size: Int) {
-  require 1 <= size < path.size
-  decreases path.size
-  claim path.join(['/']).starts_with(path[..size].join(['/']) + ['/'])
-
-  if size < path.size - 1 { joined_starts_with(path[..path.size - 1], size) }
 }
 
 proof fn same_path_same_link(directory: Directory, path: [[u8]]) {
