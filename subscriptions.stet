@@ -440,6 +440,22 @@ internal fn Subscriptions.post(edit self, update: Update<T>, edit values: Table<
   audience = if update.is_alarm_change() { @watchers[page][..] } else { @listeners[page][..] }
   (awaited, has_any_left) = post_to_watchers(edit @seats, audience, update, values)
   @listeners[page].retain(listener => is_listening(listener, @seats))
+
+  // The prover can find this alone, but only by its longer search.
+  prove every other, listeners in @listeners {
+    are_listeners(listeners, other, @seats, @added_count)
+  } by {
+    drops_listeners(
+      (old @listeners)[other],
+      listeners,
+      other,
+      old @seats,
+      @seats,
+      page,
+      @added_count,
+    )
+  }
+
   values.disarm(Group { page, members: ~awaited })
   if has_any_left { @drop_left(page) }
 }

@@ -88,6 +88,39 @@ proof fn adds_listener<T: Plain>(
   claim are_listeners(after, page, seats, added_count)
 }
 
+// Subscriptions may have stopped listening to one page, and then they've left its listeners.
+proof fn drops_listeners<T: Plain>(
+  before: [Watcher],
+  after: [Watcher],
+  page: Int,
+  earlier_seats: [Subscription<T>?],
+  seats: [Subscription<T>?],
+  changed_page: Int,
+  added_count: Int,
+) {
+  require are_listeners(before, page, earlier_seats, added_count)
+  require seats.size == earlier_seats.size,
+    every seat, seated in seats {
+      if earlier_seats[seat] is some(was) {
+        seated is some(now)
+          and now.watches_as(was)
+          and now.mailbox.listens_less(was.mailbox, changed_page)
+      } else {
+        seated is none
+      }
+    }
+
+  require if page == changed_page {
+    after.all_distinct(listener => listener.seat)
+      and (every listener in after { before.has(listener) and is_listening(listener, seats) })
+      and every listener in before { after.has(listener) or not is_listening(listener, seats) }
+  } else {
+    after == before
+  }
+
+  claim are_listeners(after, page, seats, added_count)
+}
+
 // However many have come and gone, a page has at most one listener for each seat.
 internal proof fn listeners_are_few<T: Plain>(subscriptions: Subscriptions<T>) {
   claim every listeners in subscriptions.listeners {
