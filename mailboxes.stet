@@ -386,6 +386,13 @@ internal fn Mailbox.opt_out_if_behind(edit self, at: u32, id: TopicId, values: T
     if @awaits(other) { (old self).awaits(other) }
   }
 
+  // The new marks give the reader nothing more, since those topics haven't changed.
+  claim @cut_sequence is none or every other: TopicId {
+    identical(@unread_value(values.history, other), (old self).unread_value(values.history, other))
+  } by {
+    unread_values_are_all(old self, values.history)
+  }
+
   if not @has_unread() or @watches[at].awaited() & Group.of(id).members != 0 { return }
   @copy_owed(at, values)
   @mark(at, @watches[at].members)
