@@ -8,6 +8,14 @@
   each name that it watches, so it grows when names are added to its branches, and at no other time.
   Names can be added at any time, but only up to a number that's chosen with the bus, and they're
   never removed.
+- **Should a subscriber from `subscribe` be freed if its console crashes?** Here it isn't, since it
+  may have been handed on to other work, so each one that's lost keeps its mailbox for as long as the
+  bus lasts. The alternatives are to tie it to the work that made it, as `with_subscription` does, or
+  to offer only `with_subscription`.
+- **How long may a publisher be held up on a very large bus?** The spec only says "quick". With a
+  million names, starting a delivery takes 1 to 3 ms, a first value that's out of order up to 15 ms,
+  and a `register` up to 40 ms if the names have few parts in common (see README.md). Doing those in
+  steps would shorten the waits, at some cost to every other call.
 
 ## Rules that must always hold
 1. My opening picture shows my branches as they were at one instant, and nothing that's published
@@ -17,9 +25,11 @@
 4. If my alarm queue overflows, I'm told so, and I get a fresh picture that my stream goes on from.
 5. However far behind I fall, my mailbox doesn't grow, and no publisher waits for me to read.
 6. I get only the names in the branches that I chose.
-7. Consoles that have fallen behind don't slow down a steady flow of routine values.
+7. Consoles that have fallen behind don't slow down a steady flow of routine values, even while
+   others keep up.
 8. The bus's memory depends on how many consoles it has had at once, and not on how many have come
-   and gone.
+   and gone. That includes those that crash inside `with_subscription`.
+9. However busy my console is, `receive` lets the other tasks on its thread run.
 
 ## Other rules
 - A name is one or more parts with `/` between them, compared byte for byte. A name or a branch with
@@ -40,6 +50,7 @@
 - A `receive` that times out delivers no changes. One that has begun a delivery finishes it, even
   past its timeout or a cancel. A large delivery takes several steps, and what's published during
   them is left for the next.
+- Any other `receive` in a canceled task fails, even the first, and leaves what's unread for later.
 - A closed bus refuses to publish. A late subscriber gets the final picture, and then the end.
 - A topic or a subscriber is refused by any bus but its own.
 - If a panic or a limit stops `with_subscription`, its mailbox is freed when anyone next subscribes.

@@ -70,13 +70,13 @@ To try it: `stet build demo/main.stet -o tmp/demo && tmp/demo`.
 
 | Call | What it does |
 |-|-|
-| `Bus<T>.new(max_names)` | Makes a bus with room for that many names. |
+| `Bus<T>.new(max_names)` | Makes a bus, and reserves room for that many names. |
 | `Telemetry.register(name)` | Returns the name's `Topic`, and adds the name if it's new. |
 | `Telemetry.publish(topic, value, level)` | Posts a value as `:normal`, `:warning` or `:critical`. It's an alarm change if that differs from the name's last level. |
 | `Telemetry.publish_all(samples)` | Posts a frame of values under one lock. No delivery has just a part of it. |
 | `Telemetry.name_of(id)` | Returns the name for an update's `topic_id`. It locks the bus, so a busy console should keep the answers. |
 | `Telemetry.close()` | Ends publishing. Subscribers still get what they haven't read. |
-| `with_subscription(Telemetry, branches, alarm_capacity, body)` | Subscribes while `body` runs. The branch `""` has every name. `subscribe` and `unsubscribe` do the same by hand. |
+| `with_subscription(Telemetry, branches, alarm_capacity, body)` | Subscribes while `body` runs. The branch `""` has every name. `subscribe` and `unsubscribe` do the same by hand, but then nothing frees the mailbox of a console that crashes. |
 | `console.receive(Telemetry, timeout)` | Waits for news and takes all of it. It returns false once the bus is closed and read to its end. The timeout is optional, and `0s` polls. |
 | `console.delivery()` | Returns what `receive` took: `:opening`, `:changes` or `:overflowed`. |
 
@@ -87,9 +87,13 @@ instant. NOTES.md has the finer rules.
 
 The bus has one lock, and keeps each name's current value once. A mailbox queues alarm changes, but
 only marks which names are unread. So most values cost a publisher one test and one write, however
-many consoles there are. A reader copies its delivery about 8,000 values at a time, and publishers
-run between the steps. The delivery is still of one instant, because a publisher that would replace
-a value that the reader hasn't reached copies it first.
+many consoles there are. The other routine values visit just the mailboxes that still await a value
+in the same run of 64 ids, and one that has fallen behind soon awaits none. An alarm change visits
+every mailbox that watches its run.
+
+A reader copies its delivery about 8,000 values at a time, and publishers run between the steps. The
+delivery is still of one instant, because a publisher that would replace a value that the reader
+hasn't reached copies it first.
 
 bench/control_room.stet has two publishers post 200 million values under 100,000 names, nine tenths
 of them in frames, beside 40 consoles. These are its medians on four shared x86-64 cores.
@@ -104,7 +108,7 @@ of them in frames, beside 40 consoles. These are its medians on four shared x86-
 | A fresh picture of 500 names | 14 µs |
 | A fresh picture of 5,000 names | 57 µs |
 | A fresh picture of every name | 1.6 ms |
-| The process's peak memory | 16.5 MB |
+| The process's peak memory | 17 MB |
 
 Most of that time goes on the lock, which the two publishers compete for, so post frames where you
 can. A stand-in that only locks and stores, with no consoles, takes about 2.2 s.
@@ -121,18 +125,23 @@ console never reads, and the sluggish ones overflow all the time.
 | 10,000 | 1 | 1 quick, 2 sluggish | 65 ns | 6 µs |
 | 1,000,000 | 100 | 2 sluggish | 14 ns | 60 µs |
 
-A picture of a million names takes its reader 20 ms. Two other things hold the lock for longer on a
-large bus:
+A picture of a million names takes its reader 20 ms. Three other things hold the lock for longer on
+a large bus:
 - The start of a delivery marks all that it will have, and with a million names the slowest calls
   waited 1 to 3 ms.
 - A name's first value makes room for those of all the names before it, at up to 15 ns each. That's
   never noticed if first values are published in the order of registering.
+- If the names have more different parts or branches than `max_names`, a `register` has to regrow a
+  table now and then. With a million names, that took up to 40 ms.
 
-With F64 values, the bus takes 33 bytes for a name, plus one copy of each different part of a name.
-A subscriber takes 24 bytes for each name that it watches, about 70 for each run of 64 ids that has
-any of them, and 72 for each place in its alarm queue. It grows only when names are added to its
-branches. In a server's request, a worker or `tasks.isolated`, the runtime copies a delivery out of
-the bus, so there its buffers are regrown each time. Give a busy console a thread or a plain task.
+With F64 values, the bus takes about 40 bytes for a name, about 90 for each branch that has names
+below it, and one copy of each different part of a name. A subscriber takes 24 bytes for each name
+that it watches, about 100 for each run of 64 ids that has any of them, and 72 for each place in its
+alarm queue. It grows only when names are added to its branches. The room for `max_names` and for an
+alarm queue is reserved at the start, so a huge number in place of "no limit" runs out of memory.
+
+In a server's request, a worker or `tasks.isolated`, the runtime copies a delivery out of the bus,
+so there its buffers are regrown each time. Give a busy console a thread or a plain task.
 
 ## What's proved
 
@@ -168,8 +177,12 @@ reader's steps. rules.stet has the spec's rules, and histories.stet the words th
 - A mailbox holds no more alarm changes than its capacity, and no more values than it watches names.
   Its other lists have at most one item for each run of 64 ids that it watches, and neither posting
   nor reading changes what it watches.
-- A new subscriber takes a free seat if there's one, and a run of ids has at most one watcher for
-  each seat.
+- A new subscriber takes a free seat if there's one, and a run of ids lists each seat at most once
+  for alarm changes, and once for routine values.
+- Tidying up after crashed consoles can only remove subscribers that `with_subscription` made, and
+  leaves the rest as they were. That it removes just those whose work has ended is only tested.
+- Once a mailbox has something unread, each routine value that visits it marks more names of that
+  run as unread. When all are marked, no routine value of the run visits it until it's read.
 - After a value has visited the mailboxes, a name in its run stays *armed* only if some mailbox
   watches it and hasn't marked it. `publish` visits no mailbox for a name that has had a value and
   isn't armed, unless this value or the one before is an alarm change.
@@ -186,8 +199,9 @@ since every program that imports the package would otherwise have to prove it ag
 
 ## What's only tested
 
-The reader's side of the lock is only tested: that `subscribe` and `receive` take their steps and
-come to an end, that a waiting console is woken, and timeouts and canceling. So is which names and
+The reader's side of the lock is only tested: that `subscribe` and `receive` take their steps, pause
+between them and come to an end, that `receive` hands each delivery over once, that a waiting console
+is woken and a busy one lets other tasks run, and timeouts and canceling. So is which names and
 branches are well formed.
 
 - subscribers.tests compares each delivery with a plain log of everything published, over generated
@@ -198,4 +212,5 @@ branches are well formed.
   checks that publishing allocates nothing, and that the bus's memory stays fixed while consoles
   come and go. mailboxes.tests checks that reading allocates nothing once a mailbox is open.
 - test/stalled_consoles.stet fails if the built bus publishes ten times as slowly beside 1,000
-  stalled consoles as it does alone. No test holds the code to the times in the tables above.
+  stalled consoles as it does without them, with or without a plotter that keeps up. No test holds
+  the code to the times in the tables above.
