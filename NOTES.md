@@ -9,9 +9,9 @@
   Names can be added at any time, but only up to a number that's chosen with the bus, and they're
   never removed.
 - **Should a subscriber from `subscribe` be freed if its console crashes?** Here it isn't, since it
-  may have been handed on to other work, so each one that's lost keeps its mailbox for as long as the
-  bus lasts. The alternatives are to tie it to the work that made it, as `with_subscription` does, or
-  to offer only `with_subscription`.
+  may have been handed on to other work, so each one that's lost keeps its mailbox for as long as
+  the bus lasts. The alternatives are to tie it to the work that made it, as `with_subscription`
+  does, or to offer only `with_subscription`.
 - **How long may a publisher be held up on a very large bus?** The spec only says "quick". With a
   million names, starting a delivery takes 1 to 3 ms, a first value that's out of order up to 15 ms,
   and a `register` up to 40 ms if the names have few parts in common (see README.md). Doing those in

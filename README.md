@@ -200,9 +200,9 @@ since every program that imports the package would otherwise have to prove it ag
 ## What's only tested
 
 The reader's side of the lock is only tested: that `subscribe` and `receive` take their steps, pause
-between them and come to an end, that `receive` hands each delivery over once, that a waiting console
-is woken and a busy one lets other tasks run, and timeouts and canceling. So is which names and
-branches are well formed.
+between them and come to an end, that `receive` hands each delivery over once, that a waiting
+console is woken and a busy one lets other tasks run, and timeouts and canceling. So is which names
+and branches are well formed.
 
 - subscribers.tests compares each delivery with a plain log of everything published, over generated
   steps that also publish in the middle of a delivery.
