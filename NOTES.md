@@ -1,21 +1,11 @@
 # Notes
 
 ## Open questions about the spec
-- **Who decides that a value is in alarm?** The spec doesn't say. Here the publisher gives each
-  value a level (normal, warning or critical), and an *alarm change* is a value whose level differs
-  from the one before it under that name. The bus knows nothing of limits.
-- **How can a mailbox's memory be fixed if names come and go?** It needs room for a value under
-  each name that it watches, so it grows when names are added to its branches, and at no other time.
-  Names can be added at any time, but only up to a number that's chosen with the bus, and they're
-  never removed.
-- **Should a subscriber from `subscribe` be freed if its console crashes?** Here it isn't, since it
-  may have been handed on to other work, so each one that's lost keeps its mailbox for as long as
-  the bus lasts. The alternatives are to tie it to the work that made it, as `with_subscription`
-  does, or to offer only `with_subscription`.
-- **How long may a publisher be held up on a very large bus?** The spec only says "quick". With a
-  million names, starting a delivery takes 1 to 3 ms, a first value that's out of order up to 15 ms,
-  and a `register` up to 40 ms if the names have few parts in common (see README.md). Doing those in
-  steps would shorten the waits, at some cost to every other call.
+- **Is an opening picture "later" than a raise that came between subscribing and the first
+  `receive`?** Here it isn't. A delivery is later than a raise if its *instant* is, and the opening
+  picture's instant is during the call that subscribes, as it always was. Such a raise shows after
+  the second `receive`, which doesn't wait for it. The same goes for a raise that comes between the
+  steps of a large delivery.
 
 ## Rules that must always hold
 1. My opening picture shows my branches as they were at one instant, and nothing that's published
@@ -30,8 +20,18 @@
 8. The bus's memory depends on how many consoles it has had at once, and not on how many have come
    and gone. That includes those that crash inside `with_subscription`.
 9. However busy my console is, `receive` lets the other tasks on its thread run.
+10. Until somebody acknowledges a raise in my branches, my screen shows its name as unacknowledged
+    at that level or worse after every later delivery, however late I opened and however often I
+    overflowed.
+11. Acknowledging never clears a raise that came after the update that I was looking at, or one of
+    another name.
+12. After any delivery, my values and unacknowledged levels are those that my branches all had at
+    one instant.
+13. Nothing grows with the number of waiting raises or acknowledgements.
 
 ## Other rules
+- The publisher gives each value its level. The bus knows nothing of limits.
+- Names can be added at any time, up to the number that's chosen with the bus, and are never removed.
 - A name is one or more parts with `/` between them, compared byte for byte. A name or a branch with
   an empty part is refused.
 - A branch needn't have any names yet. Those that are added later are delivered too.
@@ -55,3 +55,22 @@
 - A topic or a subscriber is refused by any bus but its own.
 - If a panic or a limit stops `with_subscription`, its mailbox is freed when anyone next subscribes.
   A subscriber from `subscribe` keeps its mailbox until it's unsubscribed, even if it's dropped.
+
+### Raises and acknowledging
+- A *raise* is an alarm change to a worse level. It waits until it's acknowledged, even if its name
+  returns to normal or nobody is subscribed. Going from critical to warning isn't one.
+- A name's *unacknowledged level* is the worst level among its waiting raises, or else normal. Every
+  update has it as it stood just after that update.
+- An acknowledgement is a topic id and a sequence. It covers that name's raises up to and including
+  that sequence, for every console. The sequence needn't be one of that name's, and one of 0 or less
+  covers nothing.
+- One that lowers the unacknowledged level publishes one routine update, with the next sequence and
+  the name's current value and level. Any other publishes nothing, uses no sequence and succeeds.
+- A list of them takes effect in order, and no delivery has just a part of it.
+- A whole list, even an empty one, is refused if the bus is closed, if it isn't the console's own,
+  or if the console has yet to receive its opening picture. It's also refused if an id isn't that of
+  a name in the console's branches, or a sequence is beyond the instant of its last delivery. The
+  reason is the first of those that applies, and is about the list's first bad acknowledgement.
+- A `receive` that times out is a delivery too, so it moves that instant on.
+- Anyone can look up a name's latest waiting raise at its unacknowledged level, even on a closed
+  bus. There's no answer if none is waiting or the id is unknown.
