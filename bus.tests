@@ -67,6 +67,13 @@ test "values that stay in alarm are quiet again, even beside a console that has 
   expect bench.flood(:critical) == 0
 }
 
+test "values are quiet again after a raise, though it's still waiting" {
+  var bench = Bench.new()
+  _stalled = bench.open(Subscription.new([""], 4))
+  for level in [Level.critical, :normal, :normal] { _ = bench.flood(level) }
+  expect bench.flood() == 0
+}
+
 test "a console that has left costs publishers one visit for each page" {
   var bench = Bench.new()
   console = bench.open(Subscription.new([""], 4))

@@ -6,21 +6,27 @@ import ./updates { Level }
 // One byte that tells a publisher whether a topic needs more than its slot written. Two bits have
 // the level, two have how that differs from the level before, and one is set if the topic is
 // *armed*, which means that a mailbox has to hear of its next value. So a value is *quiet*, and
-// needs nothing more, just when the whole byte equals its level.
+// needs nothing more, just when those five bits equal its level. The next two have the
+// unacknowledged level, which a quiet value leaves as it is.
 pub type Gate = u8
 
 pub const armed: Gate = 16
 
-pub fn gate_of(level: Level, previous_level: Level) -> Gate {
-  u8(Int(level)) | ((u8(Int(level)) ^ u8(Int(previous_level))) << 2)
+pub fn gate_of(level: Level, previous_level: Level, unacknowledged_level: Level) -> Gate {
+  change = u8(Int(level)) ^ u8(Int(previous_level))
+  u8(Int(level)) | (change << 2) | (u8(Int(unacknowledged_level)) << 5)
 }
+
+pub inline fn is_quiet_at(gate: Gate, level: Level) -> Bool { gate & 31 == u8(Int(level)) }
 
 pub fn level_of(gate: Gate) -> Level { Level.all[gate & 3] }
 
 pub fn previous_level_of(gate: Gate) -> Level { Level.all[(gate ^ (gate >> 2)) & 3] }
 
+pub fn unacknowledged_level_of(gate: Gate) -> Level { Level.all[gate >> 5] }
+
 pub spec fn is_gate(gate: Gate) -> Bool {
-  gate < 32 and gate & 3 != 3 and (gate ^ (gate >> 2)) & 3 != 3
+  gate >> 5 < 3 and gate & 3 != 3 and (gate ^ (gate >> 2)) & 3 != 3
 }
 
 // The level that two of a gate's bits stand for.

@@ -1,5 +1,6 @@
 // Compares the bus with a plain version that keeps every value ever published, and works out each
-// delivery from that log. It's written from SPEC.md, and shares no logic with the package.
+// delivery from that log. It's written from the spec and the rules for raises, and shares no logic
+// with the package.
 
 import random
 
@@ -29,7 +30,20 @@ fn Sensor.spelling(self) -> Text {
 }
 
 // An entry's value and sequence are both its position in the log, counting from 1.
-data Entry { sensor: Sensor, value: Int, level: Level, previous_level: Level }
+data Entry {
+  sensor: Sensor,
+  value: Int,
+  level: Level,
+  previous_level: Level,
+  unacknowledged_level: Level,
+}
+
+fn is_raise(previous_level: Level, level: Level) -> Bool {
+  (previous_level, level) is (:normal, :warning | :critical) | (:warning, :critical)
+}
+
+// Every raise is kept for as long as it waits.
+data PlainRaise { sensor: Sensor, value: Int, level: Level, sequence: Int }
 
 type Seen = opening(List<Entry>) | changes(List<Entry>) | overflowed(List<Entry>, Int, List<Entry>)
 type PlainReader { branches: List<Branch>, alarm_capacity: Size, read_count: Size? = none }
@@ -63,6 +77,7 @@ fn World.as_entries(self, received: [Update<Int>]) -> List<Entry> {
       value: update.value,
       level: update.level,
       previous_level: update.previous_level,
+      unacknowledged_level: update.unacknowledged_level,
     }
   })
 }
@@ -111,13 +126,25 @@ type Reader {
 type World {
   log: List<Entry> = [],
   levels: Map<Sensor, Level> = Map(),
+  waiting: List<PlainRaise> = [],
   sensors: Map<TopicId, Sensor> = Map(),
   readers: Map<Seat, Reader> = Map(),
 }
 
+fn World.unacknowledged_level(self, sensor: Sensor) -> Level {
+  levels = @waiting.filter(raise => raise.sensor == sensor).map(raise => raise.level)
+  if levels.has(:critical) { :critical } else if levels.has(:warning) { :warning } else { :normal }
+}
+
 fn World.log_sample(edit self, sensor: Sensor, level: Level) -> Sample<Int> {
   value = @log.size + 1
-  @log.push(Entry { sensor, value, level, previous_level: @levels.put(sensor, level) else :normal })
+  previous_level = @levels.put(sensor, level) else :normal
+  if is_raise(previous_level, level) {
+    @waiting.push(PlainRaise { sensor, value, level, sequence: value })
+  }
+
+  unacknowledged_level = @unacknowledged_level(sensor)
+  @log.push(Entry { sensor, value, level, previous_level, unacknowledged_level })
   topic = Modeled.register(sensor.spelling())
   if @sensors.put(topic.id, sensor) is none {
     expect Modeled.name_of(topic.id) == sensor.spelling()

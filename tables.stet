@@ -2,7 +2,10 @@
 // publisher only has to write here, however many subscribers there are.
 
 import masks
-import ./gates { Gate, armed, gate_of, is_gate, level_in, level_of, previous_level_of, set_armed }
+import ./gates {
+  Gate, armed, gate_of, is_gate, is_quiet_at, level_in, level_of, previous_level_of, set_armed,
+  unacknowledged_level_of,
+}
 import ./groups { Group, page_size }
 import ./histories { are_latest, is_history, is_next, latest }
 import ./updates { Level, TopicId, Update }
@@ -44,6 +47,7 @@ spec fn value_in<T: Plain>(slots: [Slot<T>], gates: [Gate], id: TopicId) -> Upda
     value: slots[id].value,
     level: level_in(gates[id] & 3),
     previous_level: level_in((gates[id] ^ (gates[id] >> 2)) & 3),
+    unacknowledged_level: level_in(gates[id] >> 5),
   }
 }
 
@@ -70,7 +74,7 @@ pub fn Table.add_page(edit self) {
   claim identical(@history, old @history)
   claim every id: TopicId { @is_armed(id) == (old self).is_armed(id) }
 
-  @gates.grow_by(page_size, gate_of(:normal, :normal))
+  @gates.grow_by(page_size, gate_of(:normal, :normal, :normal))
 }
 
 // Nothing has been stored since, and nothing disarmed.
@@ -113,7 +117,7 @@ pub inline fn Table.store_if_quiet(edit self, id: TopicId, value: T, level: Leve
 
   claim if (old self).is_quiet(id, level) { result }
 
-  if id >= @slots.size or @gates[id] != gate_of(level, level) { return false }
+  if id >= @slots.size or not is_quiet_at(@gates[id], level) { return false }
   @last_sequence += 1
   @slots[id] = Slot { value, sequence: @last_sequence }
   spec update = Update {
@@ -122,6 +126,7 @@ pub inline fn Table.store_if_quiet(edit self, id: TopicId, value: T, level: Leve
     value,
     level,
     previous_level: level,
+    unacknowledged_level: level_in(@gates[id] >> 5),
   }
 
   proof histories.after_next(@history, update)
@@ -166,10 +171,18 @@ pub inline fn Table.store_while_quiet<T: Plain, Item: Plain>(
     }
 
     (id, value, level) = parts_of(item)
-    if id >= slots.size or gates[id] != gate_of(level, level) { break }
+    if id >= slots.size or not is_quiet_at(gates[id], level) { break }
     sequence += 1
     slots[id] = Slot { value, sequence }
-    spec update = Update { topic_id: id, sequence, value, level, previous_level: level }
+    spec update = Update {
+      topic_id: id,
+      sequence,
+      value,
+      level,
+      previous_level: level,
+      unacknowledged_level: level_in(gates[id] >> 5),
+    }
+
     proof histories.after_next(history, update)
     spec history = history + [update]
   }
@@ -182,13 +195,20 @@ pub inline fn Table.store_while_quiet<T: Plain, Item: Plain>(
 pub fn Table.next_update(self, id: TopicId, value: T, level: Level) -> Update<T> {
   claim is_update_of(result, (id, value, level)) and is_next(result, @history)
 
-  Update {
+  var update = Update {
     topic_id: id,
     sequence: @last_sequence + 1,
     value,
     level,
     previous_level: level_of(@gates[id]),
+    unacknowledged_level: unacknowledged_level_of(@gates[id]),
   }
+
+  if update.is_raise() and level.is_worse_than(update.unacknowledged_level) {
+    update.unacknowledged_level = level
+  }
+
+  update
 }
 
 // Makes an update its topic's current value, and disarms the topic.
@@ -203,10 +223,10 @@ internal fn Table.store(edit self, update: Update<T>) {
   id = update.topic_id
   @slots.grow_to(Int(id) + 1, Slot { value: update.value, sequence: 0 })
   @slots[id] = Slot { value: update.value, sequence: update.sequence }
-  @gates[id] = gate_of(update.level, update.previous_level)
+  @gates[id] = gate_of(update.level, update.previous_level, update.unacknowledged_level)
   @last_sequence = update.sequence
 
-  // The gate gives both of the update's levels back.
+  // The gate gives all of the update's levels back.
   prove identical(value_in(@slots, @gates, id), update)
   @history = proof_only(@history + [update])
 }
@@ -231,7 +251,8 @@ pub fn Table.disarm(edit self, group: Group) {
 
 // Arming and disarming change no value. Saying so makes their proofs much quicker.
 proof fn keeps_values<T: Plain>(slots: [Slot<T>], before: [Gate], after: [Gate]) {
-  require after.size == before.size, every at, gate in after { gate & 15 == before[at] & 15 }
+  require after.size == before.size,
+    every at, gate in after { gate & ~armed == before[at] & ~armed }
   claim every id: TopicId {
     identical(value_in(slots, after, id), value_in(slots, before, id))
   }
@@ -266,6 +287,7 @@ pub fn Table.copy_newer(self, group: Group, sequence: Size, edit updates: List<U
         value: slot.value,
         level: level_of(@gates[id]),
         previous_level: previous_level_of(@gates[id]),
+        unacknowledged_level: unacknowledged_level_of(@gates[id]),
       })
     }
 

@@ -12,8 +12,17 @@ test "a value is quiet only if neither it nor the one before it is an alarm chan
 
   var copied = List<Update<Int>>()
   values.copy_newer(Group { page: 1, members: u64.max_value() }, 0, edit copied)
-  expect copied
-    == [Update { topic_id: 70, sequence: 2, value: 0, level: second, previous_level: first }]
+  expect copied == [
+    Update {
+      topic_id: 70,
+      sequence: 2,
+      value: 0,
+      level: second,
+      previous_level: first,
+      unacknowledged_level: Level.all[max(Int(first), Int(second))],
+    },
+  ]
+
   expect values.store_if_quiet(70, 0, third) == (first == second and second == third)
 }
 
