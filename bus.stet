@@ -16,6 +16,7 @@ pub unique port type Bus<T: Plain> {
   key: tasks.Notify,
   is_closed: Bool = false,
   values: Table<T>,
+  raises: Raises<T>,
   max_names: NameCount,
   directory: Directory,
   subscriptions: Subscriptions<T>,
@@ -72,6 +73,7 @@ pub fn Bus.new(max_names: NameCount) -> Bus<T> uses tasks {
   Bus {
     key: tasks.Notify.new(),
     values: Table.new(max_names),
+    raises: Raises.new(max_names),
     max_names,
     directory: Directory.new(max_names),
     subscriptions: Subscriptions.new(max_names),
@@ -107,6 +109,7 @@ fn Bus.add_name(edit self, name: Str) -> TopicId {
   if @directory.count() >= @max_names { fail Problem.too_many_names(@max_names) }
 
   id = @directory.add(name)
+  @raises.add_topic()
   if id % groups.page_size == 0 {
     @values.add_page()
     @subscriptions.add_page()
@@ -139,6 +142,10 @@ pub fn Bus.name_of(self, id: TopicId) -> Text? {
 
   @directory.name_of(id)
 }
+
+// Returns what tripped a topic's alarm, which is the latest waiting raise at its unacknowledged
+// level. Returns none if no raise is waiting, or the id is unknown.
+pub fn Bus.waiting_raise(self, id: TopicId) -> Raise<T>? { @raises.worst(id) }
 
 // Posts a value. It's an alarm change if its level differs from the topic's last one.
 pub fn Bus.publish(edit self, topic: Topic, value: T, level: Level) fails Problem uses tasks {
@@ -196,6 +203,7 @@ fn Bus.post(edit self, id: TopicId, value: T, level: Level) {
   }
 
   update = @values.next_update(id, value, level)
+  @raises.post(update)
   @subscriptions.post(update, edit @values)
   @values.store(update)
 }

@@ -136,6 +136,14 @@ fn World.unacknowledged_level(self, sensor: Sensor) -> Level {
   if levels.has(:critical) { :critical } else if levels.has(:warning) { :warning } else { :normal }
 }
 
+fn World.check_lookup(self, id: TopicId) {
+  sensor = @sensors[id]
+  level = @unacknowledged_level(sensor)
+  latest = @waiting.last_where(raise => raise.sensor == sensor and raise.level == level)
+  expect Modeled.waiting_raise(id)
+    == latest.map(raise => Raise { value: raise.value, level, sequence: raise.sequence })
+}
+
 fn World.log_sample(edit self, sensor: Sensor, level: Level) -> Sample<Int> {
   value = @log.size + 1
   previous_level = @levels.put(sensor, level) else :normal
@@ -199,6 +207,7 @@ fn compare_with_log(steps: [Step], names_per_step: Int = 2) {
   bus.names_per_step = names_per_step
   with Modeled = bus {
     for step in steps { world.run(step) }
+    for id, _ in world.sensors { world.check_lookup(id) }
 
     // Each reader finishes a delivery that's under way, and reads on after it.
     for seat in world.readers.keys() {

@@ -10,11 +10,13 @@ import ./groups
 import ./histories { Cut, alarm_changes, are_latest, is_history, is_queue_of, latest }
 import ./mailboxes { Tray }
 import ./names
+import ./raises { Raises }
 import ./subscriptions { Collected, Subscription, Subscriptions, Ticket }
 import ./tables { Table }
 import ./updates
 
 pub type Level = updates.Level
+pub type Raise<T: Plain> = updates.Raise<T>
 pub type TopicId = updates.TopicId
 pub type Update<T: Plain> = updates.Update<T>
 

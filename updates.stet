@@ -26,3 +26,6 @@ pub fn Update.is_alarm_change(self) -> Bool { @level != @previous_level }
 
 // A raise is an alarm change to a worse level. It waits until it's acknowledged.
 pub fn Update.is_raise(self) -> Bool { @level.is_worse_than(@previous_level) }
+
+// What tripped an alarm.
+pub data Raise<T: Plain> { value: T, level: Level, sequence: Int }

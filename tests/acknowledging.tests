@@ -1,6 +1,6 @@
 // Raises and acknowledging, as a program that imports the package sees them.
 
-import telemetry { Bus, Level, Subscriber, TopicId, Update }
+import telemetry { Bus, Level, Raise, Subscriber, TopicId, Update }
 
 locked port Ground = Bus<Int>
 
@@ -60,6 +60,8 @@ test "a brief alarm stays in view, even on a console that opens afterward" {
 
   var second = telemetry.subscribe(Ground, ["sat1"], 8)
   expect next(edit second) == "opening battery(4, 29, normal, critical)"
+  expect Ground.waiting_raise(battery) == Raise { value: 22, level: :critical, sequence: 2 }
+  expect Ground.waiting_raise(wheel) is none
 }
 
 test "a raise waits while nobody is subscribed, and through any number of quiet values" {
@@ -76,4 +78,17 @@ test "a raise that's lost in an overflow still shows in the picture" {
   expect next(edit console)
     == "wheel(1, 1, warning, warning) wheel(2, 2, normal, warning), lost 3, "
       + "battery(5, 28, normal, critical) wheel(3, 3, warning, warning)"
+}
+
+test "the lookup gives the latest raise at the worst level, and not a value that stayed there" {
+  publish(battery, [(22, :critical), (27, :normal), (21, :critical), (20, :critical)])
+  publish(battery, [(28, :normal), (25, :warning)])
+  expect Ground.waiting_raise(battery) == Raise { value: 21, level: :critical, sequence: 3 }
+}
+
+test "the lookup works on a closed bus, and has no answer for an unknown id" {
+  publish(wheel, [(9, :warning)])
+  Ground.close()
+  expect Ground.waiting_raise(wheel) == Raise { value: 9, level: :warning, sequence: 1 }
+  expect Ground.waiting_raise(each(3, 64, u32.max_value())) is none
 }
