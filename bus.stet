@@ -35,8 +35,8 @@ pub unique port type Bus<T: Plain> {
   // A name that's added later has had no value.
   claim @values.end() <= @directory.names.size and @directory.is_settled()
 
-  // Only publishing changes the history.
-  claim every method except [publish, publish_all, post] {
+  // Only publishing and acknowledging change the history.
+  claim every method except [publish, publish_all, post, acknowledge, acknowledge_one] {
     identical(@values.history, old @values.history)
   }
 
@@ -253,6 +253,40 @@ internal fn Bus.has_subscriber(self, ticket: Ticket) -> Bool { @subscriptions.ha
 internal fn Bus.is_ready_or_wake(edit self, ticket: Ticket) -> Bool fails Problem {
   if not @subscriptions.has(ticket) { fail Problem.wrong_bus }
   @subscriptions.is_ready_or_wake(ticket.seat, @is_closed)
+}
+
+// The bus delivers an opening picture on subscribing, so only the subscriber knows whether its
+// console has received that.
+internal fn Bus.acknowledge(
+  edit self,
+  ticket: Ticket,
+  has_received: Bool,
+  acknowledgements: [Acknowledgement],
+) fails Problem uses tasks {
+  if @is_closed { fail :closed }
+  if not @subscriptions.has(ticket) { fail :wrong_bus }
+  if not has_received { fail :no_opening_picture }
+
+  instant = @subscriptions.delivered_through(ticket.seat) else fail :no_opening_picture
+  for acknowledgement in acknowledgements {
+    Acknowledgement { topic_id, sequence } = acknowledgement
+    if not @subscriptions.is_watching(ticket.seat, topic_id) { fail :not_in_branches(topic_id) }
+    if sequence > instant { fail :beyond_last_delivery(sequence) }
+  }
+
+  for acknowledgement in acknowledgements { @acknowledge_one(acknowledgement) }
+}
+
+fn Bus.acknowledge_one(edit self, acknowledgement: Acknowledgement) {
+  id = acknowledgement.topic_id
+  level_before = @raises.unacknowledged_level(id)
+  @raises.acknowledge(acknowledgement)
+  level = @raises.unacknowledged_level(id)
+  if level == level_before { return }
+
+  update = @values.next_repeat(id, level)
+  @subscriptions.post(update, edit @values)
+  @values.store(update)
 }
 
 // Takes one step toward the reader's next delivery, and the last step leaves that in its tray.

@@ -15,8 +15,9 @@ pub unique type Subscriber<T: Plain> {
   has_received: Bool = false,
 }
 
-// After applying a delivery's updates in order, a reader has the values that its branches all had
-// at one instant. A delivery borrows from its Subscriber, and lasts until the next `receive`.
+// After applying a delivery's updates in order, a reader has the values and unacknowledged levels
+// that its branches all had at one instant. A delivery borrows from its Subscriber, and lasts until
+// the next `receive`.
 pub type Delivery<T: Plain> =
   // The first delivery. It has the current value of each name that has ever had one.
   | opening([Update<T>])
@@ -115,6 +116,17 @@ pub fn Subscriber.delivery(self) -> Delivery<T> {
     lost_alarms: @tray.lost_alarms,
     picture: @tray.latest,
   })
+}
+
+// Acknowledges raises for every console. Each acknowledgement that lowers its name's unacknowledged
+// level publishes a routine update. They take effect in order, and no delivery has just a part of
+// them.
+//
+// The whole list is refused if an id isn't in the subscriber's branches, or a sequence is beyond
+// what it has received.
+pub fn Subscriber.acknowledge(self, bus: port Bus<T>, acknowledgements: [Acknowledgement])
+    fails Problem uses tasks {
+  bus.acknowledge(@ticket, @has_received, acknowledgements)
 }
 
 pub fn Subscriber.unsubscribe(take self, bus: port Bus<T>) fails Problem { _ = bus.detach(@ticket) }

@@ -32,6 +32,8 @@ pub type Subscription<T: Plain> {
   // this many groups of the next.
   watched_branch_count: Size = 0,
   watched_group_count: Size = 0,
+  // The table's last sequence at the instant of its last delivery, or none before the first.
+  delivered_through: Int? = none,
   // The cut that its last delivery was of.
   pub readonly last_delivery: ProofOnly<Cut<T>?> = proof_only(none),
 }
@@ -191,6 +193,7 @@ fn Subscription.collect(
   spec gathered = @mailbox
   @mailbox.hand_over(edit tray)
   proof mailboxes.level_follows(gathered, @mailbox, values.history)
+  @delivered_through = @mailbox.cut_sequence
   @last_delivery = proof_only(@mailbox.last_cut)
   :delivered
 }
@@ -359,6 +362,19 @@ fn is_listening<T: Plain>(watcher: Watcher, seats: [Subscription<T>?]) -> Bool {
   seats[watcher.seat] is some(subscription)
     and subscription.number == watcher.number
     and subscription.mailbox.is_listening(watcher.watch)
+}
+
+// Returns the sequence at the instant of a subscription's last delivery, if it has had one.
+pub fn Subscriptions.delivered_through(self, seat: Size) -> Int? {
+  seated_at(@seats, seat).delivered_through
+}
+
+pub fn Subscriptions.is_watching(self, seat: Size, id: TopicId) -> Bool {
+  topic = Group.of(id)
+  watchers = @watchers.get(topic.page) else return false
+  watcher = watchers.last_where(other => other.seat == seat) else return false
+  is_seated(watcher, @seats)
+    and seated_at(@seats, seat).mailbox.watches[watcher.watch].members & topic.members != 0
 }
 
 pub fn Subscriptions.remove(edit self, ticket: Ticket) -> Subscription<T>? {

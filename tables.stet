@@ -211,6 +211,11 @@ pub fn Table.next_update(self, id: TopicId, value: T, level: Level) -> Update<T>
   update
 }
 
+// Returns the routine update that repeats a topic's value with a new unacknowledged level.
+pub fn Table.next_repeat(self, id: TopicId, unacknowledged_level: Level) -> Update<T> {
+  Update { ..@next_update(id, @slots[id].value, level_of(@gates[id])), unacknowledged_level }
+}
+
 // Makes an update its topic's current value, and disarms the topic.
 internal fn Table.store(edit self, update: Update<T>) {
   proved require is_next(update, @history)

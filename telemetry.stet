@@ -15,13 +15,22 @@ import ./subscriptions { Collected, Subscription, Subscriptions, Ticket }
 import ./tables { Table }
 import ./updates
 
+pub type Acknowledgement = updates.Acknowledgement
 pub type Level = updates.Level
 pub type Raise<T: Plain> = updates.Raise<T>
 pub type TopicId = updates.TopicId
 pub type Update<T: Plain> = updates.Update<T>
 
 // A call that fails with one of these leaves the bus as it was.
-pub type Problem = invalid_name(Text) | too_many_names(Size) | wrong_bus | closed
+pub type Problem =
+  | invalid_name(Text)
+  | too_many_names(Size)
+  | wrong_bus
+  | closed
+  // The rest are only for acknowledging.
+  | no_opening_picture
+  | not_in_branches(TopicId)
+  | beyond_last_delivery(Int)
 
 Problem is Shown {
   fn text(self) -> Text {
@@ -30,6 +39,10 @@ Problem is Shown {
       :too_many_names(limit) => "the bus already has its max_names of {limit}"
       :wrong_bus => "the topic or subscriber belongs to another bus"
       :closed => "the bus is closed"
+      :no_opening_picture => "the subscriber has yet to receive its opening picture"
+      :not_in_branches(id) => "no name in the subscriber's branches has the id {id}"
+      :beyond_last_delivery(sequence) =>
+        "sequence {sequence} is beyond the subscriber's last delivery"
     }
   }
 }

@@ -45,6 +45,10 @@ test "a problem says what was wrong" {
   expect "{Problem.too_many_names(4)}" == "the bus already has its max_names of 4"
   expect "{Problem.wrong_bus}" == "the topic or subscriber belongs to another bus"
   expect "{Problem.closed}" == "the bus is closed"
+  expect "{Problem.no_opening_picture}" == "the subscriber has yet to receive its opening picture"
+  expect "{Problem.not_in_branches(7)}" == "no name in the subscriber's branches has the id 7"
+  expect "{Problem.beyond_last_delivery(9)}"
+    == "sequence 9 is beyond the subscriber's last delivery"
 }
 
 fn publish(name: Str, value: Int, level: Level = :normal) {

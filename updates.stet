@@ -1,4 +1,4 @@
-// What a subscriber receives.
+// What a subscriber receives, and how it acknowledges.
 
 // From best to worst.
 pub type Level = normal | warning | critical
@@ -29,3 +29,7 @@ pub fn Update.is_raise(self) -> Bool { @level.is_worse_than(@previous_level) }
 
 // What tripped an alarm.
 pub data Raise<T: Plain> { value: T, level: Level, sequence: Int }
+
+// Covers a topic's raises up to and including a sequence, which is that of the update that the
+// controller was looking at.
+pub data Acknowledgement { topic_id: TopicId, sequence: Int }
