@@ -90,6 +90,24 @@ test "publishing allocates nothing, however far behind the consoles are" {
   expect allocated == 0
 }
 
+test "raising and acknowledging allocate nothing, however many there are" {
+  var bench = Bench.new()
+  _stalled = bench.open(Subscription.new([""], 4))
+  var console = bench.open(Subscription.new([""], 4))
+  frames = Level.all.map(level => bench.topics.map(topic => Sample { topic, value: 1, level }))
+  var list = bench.topics.map(topic => Acknowledgement { topic_id: topic.id, sequence: 0 })
+  allocated = sim.bytes_allocated(
+    () => for _ in 0..5 {
+      for n in 0..12 { bench.bus.publish_all(frames[n % 3]) }
+      bench.read(edit console)
+      for edit acknowledgement in list { acknowledgement.sequence = bench.bus.values.last_sequence }
+      bench.bus.acknowledge(console.ticket, true, list)
+    }
+  )
+
+  expect allocated == 0 and bench.bus.values.last_sequence == (1 + 5 * 13) * name_count
+}
+
 test "catching up allocates nothing, even for many consoles that had stopped listening" {
   var bench = Bench.new()
   var consoles = List.filled_by(20, _ => bench.open(Subscription.new([""], 4)))

@@ -29,9 +29,10 @@ fn Sensor.spelling(self) -> Text {
   if @number == 0 { @name.spelling } else { "{@name.spelling}/{@number}" }
 }
 
-// An entry's value and sequence are both its position in the log, counting from 1.
+// An entry's sequence is its position in the log, counting from 1. So is a published value.
 data Entry {
   sensor: Sensor,
+  sequence: Int,
   value: Int,
   level: Level,
   previous_level: Level,
@@ -49,11 +50,15 @@ type Seen = opening(List<Entry>) | changes(List<Entry>) | overflowed(List<Entry>
 type PlainReader { branches: List<Branch>, alarm_capacity: Size, read_count: Size? = none }
 
 fn latest_of_each(entries: [Entry]) -> List<Entry> {
-  Map.of(entries, entry => (entry.sensor, entry)).values().sorted_by(entry => entry.value)
+  Map.of(entries, entry => (entry.sensor, entry)).values().sorted_by(entry => entry.sequence)
+}
+
+fn PlainReader.watches(self, sensor: Sensor) -> Bool {
+  @branches.any(branch => branch.members.has(sensor.name))
 }
 
 fn PlainReader.watched(self, entries: [Entry]) -> List<Entry> {
-  entries.filter(entry => @branches.any(branch => branch.members.has(entry.sensor.name)))
+  entries.filter(entry => @watches(entry.sensor))
 }
 
 // Returns the delivery for the instant when the log was this long.
@@ -70,15 +75,13 @@ fn PlainReader.delivery(self, log: [Entry]) -> Seen {
 }
 
 fn World.as_entries(self, received: [Update<Int>]) -> List<Entry> {
-  received.map(update => {
-    expect update.sequence == update.value
-    Entry {
-      sensor: @sensors[update.topic_id],
-      value: update.value,
-      level: update.level,
-      previous_level: update.previous_level,
-      unacknowledged_level: update.unacknowledged_level,
-    }
+  received.map(update => Entry {
+    sensor: @sensors[update.topic_id],
+    sequence: update.sequence,
+    value: update.value,
+    level: update.level,
+    previous_level: update.previous_level,
+    unacknowledged_level: update.unacknowledged_level,
   })
 }
 
@@ -97,12 +100,15 @@ fn World.as_seen(self, delivery: Delivery<Int>) -> Seen {
 }
 
 fn World.in_log_order(self, received: [Update<Int>]) -> List<Entry> {
-  @as_entries(received).sorted_by(entry => entry.value)
+  @as_entries(received).sorted_by(entry => entry.sequence)
 }
 
 type AlarmCapacity = Int where 0 <= it <= 3
 type RunSize = Int where 1 <= it <= 40
 type Seat = left | right
+
+// How far a sequence is before the instant of a reader's last delivery.
+type Age = Int where -1 <= it <= 30
 
 // `collect_once` locks the bus once for a reader, so other steps can come in the middle of a
 // delivery.
@@ -114,6 +120,9 @@ type Step =
   | publish_run(Sensor, RunSize, Level)
   | attach(Seat, Branch, Branch?, AlarmCapacity)
   | collect_once(Seat)
+  | acknowledge(Seat, List<(Name, Age)>)
+  // Acknowledges each waiting raise in the reader's branches, as far as its last delivery.
+  | acknowledge_all(Seat)
   | unsubscribe(Seat)
 
 type Reader {
@@ -121,6 +130,8 @@ type Reader {
   plain: PlainReader,
   // The log's size at each step of the delivery that's under way.
   step_instants: List<Size> = [],
+  // An opening picture may fit several instants. `plain` has the first, and this is the last.
+  last_possible_instant: Size = 0,
 }
 
 type World {
@@ -152,13 +163,55 @@ fn World.log_sample(edit self, sensor: Sensor, level: Level) -> Sample<Int> {
   }
 
   unacknowledged_level = @unacknowledged_level(sensor)
-  @log.push(Entry { sensor, value, level, previous_level, unacknowledged_level })
+  @log.push(Entry { sensor, sequence: value, value, level, previous_level, unacknowledged_level })
+  Sample { topic: @register(sensor), value, level }
+}
+
+fn World.register(edit self, sensor: Sensor) -> Topic {
   topic = Modeled.register(sensor.spelling())
   if @sensors.put(topic.id, sensor) is none {
     expect Modeled.name_of(topic.id) == sensor.spelling()
   }
 
-  Sample { topic, value, level }
+  topic
+}
+
+fn World.log_acknowledgement(edit self, sensor: Sensor, sequence: Int) {
+  before = @unacknowledged_level(sensor)
+  @waiting.retain(raise => raise.sensor != sensor or raise.sequence > sequence)
+  unacknowledged_level = @unacknowledged_level(sensor)
+  if unacknowledged_level == before { return }
+
+  last = @log.last_where(entry => entry.sensor == sensor) else panic("it had a raise")
+  @log.push(Entry {
+    ..last,
+    sequence: @log.size + 1,
+    previous_level: last.level,
+    unacknowledged_level,
+  })
+}
+
+fn World.acknowledge(edit self, seat: Seat, pairs: [(Sensor, Age)]) {
+  plain = @readers[seat].plain
+  instant = plain.read_count else 0
+  var refusal: Problem? = if plain.read_count is none { :no_opening_picture } else { none }
+  var list = List<Acknowledgement>()
+  for (sensor, age) in pairs {
+    topic_id = @register(sensor).id
+    sequence = if age < 0 { @readers[seat].last_possible_instant + 1 } else { instant - age }
+    list.push(Acknowledgement { topic_id, sequence })
+    if refusal is none and not plain.watches(sensor) { refusal = :not_in_branches(topic_id) }
+    if refusal is none and age < 0 { refusal = :beyond_last_delivery(sequence) }
+  }
+
+  var problem: Problem? = none
+  @readers[seat].real.acknowledge(Modeled, list) catch e { problem = e }
+  expect problem == refusal
+  if refusal is none {
+    for (sensor, age) in pairs { @log_acknowledgement(sensor, instant - age) }
+  }
+
+  for acknowledgement in list { @check_lookup(acknowledgement.topic_id) }
 }
 
 fn World.run(edit self, step: Step) {
@@ -180,6 +233,13 @@ fn World.run(edit self, step: Step) {
       @readers[seat] = Reader { real, plain: PlainReader { branches, alarm_capacity } }
     }
     :collect_once(seat) => if @readers.has(seat) { @collect_once(seat) }
+    :acknowledge(seat, pairs) => if @readers.has(seat) {
+      @acknowledge(seat, pairs.map(((name, age)) => (Sensor { name }, age)))
+    }
+    :acknowledge_all(seat) => if @readers.get(seat) is some(reader) {
+      watched = @waiting.filter(raise => reader.plain.watches(raise.sensor))
+      @acknowledge(seat, watched.map(raise => (raise.sensor, Age(0))))
+    }
     :unsubscribe(seat) => if @readers.swap_remove(seat) is some(reader) {
       (take reader.real).unsubscribe(Modeled)
     }
@@ -199,7 +259,10 @@ fn World.collect_once(edit self, seat: Seat) {
   instant =
     instants.first_where(size => seen == reader.plain.delivery(@log[..size])) else instants[0]
   expect seen == reader.plain.delivery(@log[..instant])
+  reader.last_possible_instant =
+    instants.last_where(size => seen == reader.plain.delivery(@log[..size])) else instant
   reader.plain.read_count = instant
+  reader.real.has_received = true
 }
 
 fn compare_with_log(steps: [Step], names_per_step: Int = 2) {
@@ -252,13 +315,17 @@ test "every delivery is what the log says it should be, over many pages" (seed: 
 
 fn random_step(edit rng: random.Rng) -> Step {
   seat = pick(edit rng, Seat.all)
-  match rng.below(40) {
+  match rng.below(46) {
     0 => :unsubscribe(seat)
     1..=4 => :attach(seat, pick(edit rng, Branch.all), rng.choice(Branch.all), rng.below(4))
     5..=20 => :collect_once(seat)
     21 => :register(pick(edit rng, Name.all))
     22..=30 => :publish(pick(edit rng, Name.all), :normal)
-    else => :publish(pick(edit rng, Name.all), pick(edit rng, Level.all))
+    31..=39 => :publish(pick(edit rng, Name.all), pick(edit rng, Level.all))
+    40 => :acknowledge_all(seat)
+    else => :acknowledge(seat, List.filled_by(1 + rng.below(2), _ => {
+      (pick(edit rng, Name.all), pick(edit rng, [Age(-1), 0, 0, 0, 1, 3, 10]))
+    }))
   }
 }
 
