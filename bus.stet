@@ -26,6 +26,20 @@ pub unique port type Bus<T: Plain> {
   // No mailbox has missed a value or an alarm change, and none will by the quiet path.
   claim @subscriptions.follow(@values)
 
+  // The latest of each name's waiting raises are kept, and its last update has their worst level.
+  claim @raises.follow(@values.history)
+
+  // A new raise waits, and only acknowledging can end that.
+  claim every method {
+    every at in old @values.history.size..@values.history.size {
+      @raises.is_waiting(@values.history[at]) == goes_worse(@values.history[at])
+    }
+  }
+
+  claim every method except [acknowledge, acknowledge_one] {
+    identical(@raises.acknowledged, old @raises.acknowledged)
+  }
+
   // A subscriber watches the names in its branches, whenever they were added, and no others.
   claim @subscriptions.watch_their_branches(@directory)
 
@@ -69,6 +83,7 @@ spec fn Bus.has_published(self, before: Bus<T>, samples: [Sample<T>]) -> Bool {
 pub fn Bus.new(max_names: NameCount) -> Bus<T> uses tasks {
   claim not result.is_closed and result.max_names == max_names
   claim result.values.history.is_empty() and result.directory.names.is_empty()
+  claim result.raises.acknowledged.is_empty()
 
   Bus {
     key: tasks.Notify.new(),
@@ -109,7 +124,7 @@ fn Bus.add_name(edit self, name: Str) -> TopicId {
   if @directory.count() >= @max_names { fail Problem.too_many_names(@max_names) }
 
   id = @directory.add(name)
-  @raises.add_topic()
+  @raises.add_topic(@values.history)
   if id % groups.page_size == 0 {
     @values.add_page()
     @subscriptions.add_page()
@@ -145,7 +160,13 @@ pub fn Bus.name_of(self, id: TopicId) -> Text? {
 
 // Returns what tripped a topic's alarm, which is the latest waiting raise at its unacknowledged
 // level. Returns none if no raise is waiting, or the id is unknown.
-pub fn Bus.waiting_raise(self, id: TopicId) -> Raise<T>? { @raises.worst(id) }
+pub fn Bus.waiting_raise(self, id: TopicId) -> Raise<T>? {
+  claim @raises.is_worst(result, id, @values.history)
+  claim unacknowledged_in(@values.history, id) == (result?.level else Level.normal)
+
+  proof raises.keeps_the_worst(@raises, @values.history, id)
+  @raises.worst(id)
+}
 
 // Posts a value. It's an alarm change if its level differs from the topic's last one.
 pub fn Bus.publish(edit self, topic: Topic, value: T, level: Level) fails Problem uses tasks {
@@ -164,6 +185,7 @@ pub fn Bus.publish(edit self, topic: Topic, value: T, level: Level) fails Proble
 
   if not @values.store_if_quiet(topic.id, value, level) { return @post(topic.id, value, level) }
   proof subscriptions.ignore_quiet_values(@subscriptions, old @values, @values)
+  proof raises.ignore_quiet_values(@raises, old @values.history, @values.history)
 }
 
 // Posts several values in order, such as a frame from a satellite. No delivery has just a part of
@@ -178,10 +200,15 @@ pub fn Bus.publish_all(edit self, samples: [Sample<T>]) fails Problem uses tasks
   var at = 0
   loop {
     invariant 0 <= at <= samples.size and @has_published(old self, samples[..at])
+    invariant identical(@raises.acknowledged, old @raises.acknowledged)
+    invariant every k in old @values.history.size..@values.history.size {
+      @raises.is_waiting(@values.history[k]) == goes_worse(@values.history[k])
+    }
 
     spec before = @values
     at += @values.store_while_quiet(samples[at..], s => (s.topic.id, s.value, s.level))
     proof subscriptions.ignore_quiet_values(@subscriptions, before, @values)
+    proof raises.ignore_quiet_values(@raises, before.history, @values.history)
     sample = samples.get(at) else return
     @post(sample.topic.id, sample.value, sample.level)
     at += 1
@@ -203,7 +230,7 @@ fn Bus.post(edit self, id: TopicId, value: T, level: Level) {
   }
 
   update = @values.next_update(id, value, level)
-  @raises.post(update)
+  @raises.post(update, @values.history)
   @subscriptions.post(update, edit @values)
   @values.store(update)
 }
@@ -263,28 +290,113 @@ internal fn Bus.acknowledge(
   has_received: Bool,
   acknowledgements: [Acknowledgement],
 ) fails Problem uses tasks {
+  claim succeeds == (old self).accepts(ticket, has_received, acknowledgements)
+  claim if fails { identical(self, old self) }
+
+  // It clears the raises that the list covers, and never a later one or another name's.
+  claim if succeeds { @has_cleared(old self, acknowledgements) }
+
+  // It changes no name's value or level, and adds nothing to an alarm queue.
+  claim has_only_repeats(@values.history, old @values.history)
+  claim @values.history.size <= old @values.history.size + acknowledgements.size
+
+  @check_list(ticket, has_received, acknowledgements)
+  for done, acknowledgement in acknowledgements {
+    invariant @has_cleared(old self, acknowledgements[..done])
+    invariant has_only_repeats(@values.history, old @values.history)
+    invariant old @values.history.size <= @values.history.size <= old @values.history.size + done
+    invariant @subscriptions.continue_from(old @subscriptions)
+
+    spec before = @values.history
+    prove acknowledgement.sequence <= old @values.history.size
+    @acknowledge_one(acknowledgement)
+
+    // The prover can find this alone, but only by its longer search.
+    proof histories.repeats_add_up(old @values.history, before, @values.history)
+  }
+}
+
+// Fails with the first reason to refuse a list, if there is one.
+fn Bus.check_list(self, ticket: Ticket, has_received: Bool, acknowledgements: [Acknowledgement])
+    fails Problem {
+  claim succeeds == @accepts(ticket, has_received, acknowledgements)
+  claim if succeeds {
+    every acknowledgement in acknowledgements { acknowledgement.sequence <= @values.history.size }
+  }
+
   if @is_closed { fail :closed }
   if not @subscriptions.has(ticket) { fail :wrong_bus }
   if not has_received { fail :no_opening_picture }
 
   instant = @subscriptions.delivered_through(ticket.seat) else fail :no_opening_picture
+  prove instant <= @values.history.size
+  proof if @subscriptions.seats[ticket.seat] is some(subscription) {
+    subscriptions.watches_all(subscription, @directory)
+  }
+
   for acknowledgement in acknowledgements {
     Acknowledgement { topic_id, sequence } = acknowledgement
     if not @subscriptions.is_watching(ticket.seat, topic_id) { fail :not_in_branches(topic_id) }
     if sequence > instant { fail :beyond_last_delivery(sequence) }
   }
+}
 
-  for acknowledgement in acknowledgements { @acknowledge_one(acknowledgement) }
+// Whether the bus is open and the console's own, and the console can have seen all that it lists.
+spec fn Bus.accepts(
+  self,
+  ticket: Ticket,
+  has_received: Bool,
+  acknowledgements: [Acknowledgement],
+) -> Bool {
+  opaque
+  not @is_closed
+    and @subscriptions.seats.get(ticket.seat) is some(some(subscription))
+    and subscription.key == ticket.key
+    and has_received
+    and subscription.last_delivery is some(cut)
+    and every acknowledgement in acknowledgements {
+      @directory.names.get(acknowledgement.topic_id) is some(name)
+        and names.is_chosen(name, subscription.branches)
+        and acknowledgement.sequence <= cut.history.size
+    }
+}
+
+// Whether a raise still waits just if it did before, and none of these covers it.
+spec fn Bus.has_cleared(self, before: Bus<T>, acknowledgements: [Acknowledgement]) -> Bool {
+  every update: Update<T> {
+    @raises.is_waiting(update)
+      == (before.raises.is_waiting(update) and every acknowledgement in acknowledgements {
+        acknowledgement.topic_id != update.topic_id or acknowledgement.sequence < update.sequence
+      })
+  }
 }
 
 fn Bus.acknowledge_one(edit self, acknowledgement: Acknowledgement) {
+  spec count = old @values.history.size
+  spec was = unacknowledged_in(old @values.history, acknowledgement.topic_id)
+
+  proved require acknowledgement.sequence <= @values.history.size
+  claim @has_cleared(old self, [acknowledgement])
+    and has_only_repeats(@values.history, old @values.history)
+
+  // It publishes one update if it lowers its name's unacknowledged level, and otherwise none.
+  claim if severity(unacknowledged_in(@values.history, acknowledgement.topic_id)) < severity(was) {
+    @values.history.size == count + 1
+      and @values.history[count].topic_id == acknowledgement.topic_id
+  } else {
+    @values.history.size == count
+  }
+
   id = acknowledgement.topic_id
   level_before = @raises.unacknowledged_level(id)
   @raises.acknowledge(acknowledgement)
+  proof raises.after_acknowledgement(old @raises, @raises, @values.history, acknowledgement)
   level = @raises.unacknowledged_level(id)
   if level == level_before { return }
 
   update = @values.next_repeat(id, level)
+  proof raises.after_routine(@raises, @values.history, update)
+  proof histories.after_next(@values.history, update)
   @subscriptions.post(update, edit @values)
   @values.store(update)
 }

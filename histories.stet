@@ -70,6 +70,52 @@ pub spec fn alarm_changes<T: Plain>(
   )
 }
 
+pub spec fn severity(level: Level) -> Int {
+  match level {
+    :normal => 0
+    :warning => 1
+    :critical => 2
+  }
+}
+
+pub spec fn goes_worse<T: Plain>(update: Update<T>) -> Bool {
+  severity(update.level) > severity(update.previous_level)
+}
+
+// The unacknowledged level in a topic's last update.
+pub spec fn unacknowledged_in<T: Plain>(history: [Update<T>], id: TopicId) -> Level {
+  latest(history, id)?.unacknowledged_level else Level.normal
+}
+
+// Whether all that a history has gained is routine, and keeps its topic's unacknowledged level.
+pub spec fn is_routinely_after<T: Plain>(history: [Update<T>], earlier: [Update<T>]) -> Bool {
+  earlier.is_prefix_of(history) and every at in earlier.size..history.size {
+    history[at].level == history[at].previous_level
+      and history[at].unacknowledged_level == unacknowledged_in(earlier, history[at].topic_id)
+  }
+}
+
+// Whether an update's unacknowledged level is right for a value that's published after a history.
+pub spec fn carries_raises<T: Plain>(update: Update<T>, history: [Update<T>]) -> Bool {
+  severity(update.unacknowledged_level) == max(
+    severity(unacknowledged_in(history, update.topic_id)),
+    if goes_worse(update) { severity(update.level) } else { 0 },
+  )
+}
+
+// Whether an update is routine, and has the value and level that its topic already had.
+pub spec fn is_repeat<T: Plain>(update: Update<T>, history: [Update<T>]) -> Bool {
+  latest(history, update.topic_id) is some(last)
+    and identical(update.value, last.value)
+    and update.level == last.level
+    and update.previous_level == last.level
+}
+
+pub spec fn has_only_repeats<T: Plain>(history: [Update<T>], earlier: [Update<T>]) -> Bool {
+  earlier.is_prefix_of(history)
+    and every at in earlier.size..history.size { is_repeat(history[at], earlier) }
+}
+
 // Whether a queue has the oldest of these alarm changes that fit, and has counted the rest.
 pub spec fn is_queue_of<T: Plain>(
   queue: [Update<T>],
@@ -247,4 +293,23 @@ pub proof fn latest_is_last<T: Plain>(history: [Update<T>], id: TopicId) {
   }
 
   if history.size > 0 { latest_is_last(history[..history.size - 1], id) }
+}
+
+pub proof fn repeats_add_up<T: Plain>(first: [Update<T>], second: [Update<T>], third: [Update<T>]) {
+  require has_only_repeats(second, first), has_only_repeats(third, second)
+  claim has_only_repeats(third, first)
+
+  prove every at in second.size..third.size { is_repeat(third[at], first) } by {
+    keeps_value(first, second, third[at])
+  }
+}
+
+proof fn keeps_value<T: Plain>(earlier: [Update<T>], history: [Update<T>], update: Update<T>) {
+  require has_only_repeats(history, earlier), is_repeat(update, history)
+  decreases history.size
+  claim is_repeat(update, earlier)
+
+  if history.size > earlier.size and history[history.size - 1].topic_id != update.topic_id {
+    keeps_value(earlier, history[..history.size - 1], update)
+  }
 }

@@ -128,6 +128,20 @@ internal proof fn has_only_what_was_published<T: Plain>(
   }
 }
 
+// Until a raise is acknowledged, a console that watches its name shows that level or a worse one as
+// unacknowledged, after any delivery whose instant is later, be it a picture or changes.
+internal proof fn keeps_a_raise_in_view<T: Plain>(bus: Bus<T>, cut: Cut<T>, at: Int) {
+  spec raise = cut.history[at]
+
+  require cut.history.is_prefix_of(bus.values.history), 0 <= at < cut.history.size
+  require bus.raises.is_waiting(raise), cut.topics.has(raise.topic_id)
+
+  claim shown(cut, raise.topic_id) is some(update)
+    and severity(update.unacknowledged_level) >= severity(raise.level)
+
+  raises.shows_at(bus.raises, bus.values.history, cut.history, at)
+}
+
 // This is `collect_once` on a bus with no lock, since a proof can't see through a port.
 internal fn Subscriber.collect_unlocked(edit self, edit bus: Bus<T>) -> Collected fails Problem {
   proved require @is_in_step_with(bus)

@@ -43,6 +43,12 @@ pub type Subscription<T: Plain> {
   // Nothing is delivered until all of its branches are watched.
   claim @mailbox.cut_sequence is none or @watched_branch_count == @branches.size
 
+  claim if @last_delivery is some(cut) {
+    @delivered_through is some(sequence) and sequence == cut.history.size
+  } else {
+    @delivered_through is none
+  }
+
   // Each cut takes up where the last delivery left off.
   claim if @mailbox.is_cut {
     @mailbox.last_cut.comes_after(@last_delivery)
@@ -366,10 +372,21 @@ fn is_listening<T: Plain>(watcher: Watcher, seats: [Subscription<T>?]) -> Bool {
 
 // Returns the sequence at the instant of a subscription's last delivery, if it has had one.
 pub fn Subscriptions.delivered_through(self, seat: Size) -> Int? {
+  claim @seats[seat] is some(subscription)
+    and if subscription.last_delivery is some(cut) {
+      result is some(sequence) and sequence == cut.history.size
+    } else {
+      result is none
+    }
+
   seated_at(@seats, seat).delivered_through
 }
 
 pub fn Subscriptions.is_watching(self, seat: Size, id: TopicId) -> Bool {
+  claim if @seats.get(seat) is some(some(subscription)) {
+    result == subscription.mailbox.topics.has(id)
+  }
+
   topic = Group.of(id)
   watchers = @watchers.get(topic.page) else return false
   watcher = watchers.last_where(other => other.seat == seat) else return false

@@ -7,7 +7,9 @@ import ./gates {
   unacknowledged_level_of,
 }
 import ./groups { Group, page_size }
-import ./histories { are_latest, is_history, is_next, latest }
+import ./histories {
+  are_latest, carries_raises, is_history, is_next, is_repeat, is_routinely_after, latest,
+}
 import ./updates { Level, TopicId, Update }
 
 // A sequence of 0 marks a topic that has never had a value.
@@ -94,11 +96,9 @@ pub spec fn Table.is_quiet(self, id: TopicId, level: Level) -> Bool {
 
 // All that has been stored since is routine, and of topics that aren't armed.
 pub spec fn Table.is_quietly_after(self, before: Table<T>) -> Bool {
-  before.history.is_prefix_of(@history)
+  is_routinely_after(@history, before.history)
     and @gates == before.gates
-    and every at in before.history.size..@history.size {
-      @history[at].level == @history[at].previous_level and not @is_armed(@history[at].topic_id)
-    }
+    and every at in before.history.size..@history.size { not @is_armed(@history[at].topic_id) }
 }
 
 pub spec fn is_update_of<T: Plain>(update: Update<T>, parts: (TopicId, T, Level)) -> Bool {
@@ -168,6 +168,7 @@ pub inline fn Table.store_while_quiet<T: Plain, Item: Plain>(
       history[at].level == history[at].previous_level
         and history[at].topic_id < gates.size
         and gates[history[at].topic_id] & armed == 0
+        and history[at].unacknowledged_level == level_in(gates[history[at].topic_id] >> 5)
     }
 
     (id, value, level) = parts_of(item)
@@ -194,6 +195,7 @@ pub inline fn Table.store_while_quiet<T: Plain, Item: Plain>(
 // Returns the update that a value will be, if it's the next to be stored.
 pub fn Table.next_update(self, id: TopicId, value: T, level: Level) -> Update<T> {
   claim is_update_of(result, (id, value, level)) and is_next(result, @history)
+  claim carries_raises(result, @history)
 
   var update = Update {
     topic_id: id,
@@ -213,6 +215,10 @@ pub fn Table.next_update(self, id: TopicId, value: T, level: Level) -> Update<T>
 
 // Returns the routine update that repeats a topic's value with a new unacknowledged level.
 pub fn Table.next_repeat(self, id: TopicId, unacknowledged_level: Level) -> Update<T> {
+  claim result.topic_id == id and result.unacknowledged_level == unacknowledged_level
+  claim is_next(result, @history)
+    and if latest(@history, id) is not none { is_repeat(result, @history) }
+
   Update { ..@next_update(id, @slots[id].value, level_of(@gates[id])), unacknowledged_level }
 }
 

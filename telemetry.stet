@@ -7,7 +7,10 @@ part bus, subscribers, rules
 import tasks
 import ./directories { Directory }
 import ./groups
-import ./histories { Cut, alarm_changes, are_latest, is_history, is_queue_of, latest }
+import ./histories {
+  Cut, alarm_changes, are_latest, goes_worse, has_only_repeats, is_history, is_queue_of, latest,
+  severity, unacknowledged_in,
+}
 import ./mailboxes { Tray }
 import ./names
 import ./raises { Raises }
