@@ -164,7 +164,6 @@ pub fn Bus.waiting_raise(self, id: TopicId) -> Raise<T>? {
   claim @raises.is_worst(result, id, @values.history)
   claim unacknowledged_in(@values.history, id) == (result?.level else Level.normal)
 
-  proof raises.keeps_the_worst(@raises, @values.history, id)
   @raises.worst(id)
 }
 
@@ -200,7 +199,6 @@ pub fn Bus.publish_all(edit self, samples: [Sample<T>]) fails Problem uses tasks
   var at = 0
   loop {
     invariant 0 <= at <= samples.size and @has_published(old self, samples[..at])
-    invariant identical(@raises.acknowledged, old @raises.acknowledged)
     invariant every k in old @values.history.size..@values.history.size {
       @raises.is_waiting(@values.history[k]) == goes_worse(@values.history[k])
     }
@@ -302,13 +300,12 @@ internal fn Bus.acknowledge(
 
   @check_list(ticket, has_received, acknowledgements)
   for done, acknowledgement in acknowledgements {
+    // What's claimed of the list holds for the part that's done.
     invariant @has_cleared(old self, acknowledgements[..done])
-    invariant has_only_repeats(@values.history, old @values.history)
+      and has_only_repeats(@values.history, old @values.history)
     invariant old @values.history.size <= @values.history.size <= old @values.history.size + done
-    invariant @subscriptions.continue_from(old @subscriptions)
 
     spec before = @values.history
-    prove acknowledgement.sequence <= old @values.history.size
     @acknowledge_one(acknowledgement)
 
     // The prover can find this alone, but only by its longer search.
@@ -396,7 +393,6 @@ fn Bus.acknowledge_one(edit self, acknowledgement: Acknowledgement) {
 
   update = @values.next_repeat(id, level)
   proof raises.after_routine(@raises, @values.history, update)
-  proof histories.after_next(@values.history, update)
   @subscriptions.post(update, edit @values)
   @values.store(update)
 }

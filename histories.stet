@@ -298,18 +298,4 @@ pub proof fn latest_is_last<T: Plain>(history: [Update<T>], id: TopicId) {
 pub proof fn repeats_add_up<T: Plain>(first: [Update<T>], second: [Update<T>], third: [Update<T>]) {
   require has_only_repeats(second, first), has_only_repeats(third, second)
   claim has_only_repeats(third, first)
-
-  prove every at in second.size..third.size { is_repeat(third[at], first) } by {
-    keeps_value(first, second, third[at])
-  }
-}
-
-proof fn keeps_value<T: Plain>(earlier: [Update<T>], history: [Update<T>], update: Update<T>) {
-  require has_only_repeats(history, earlier), is_repeat(update, history)
-  decreases history.size
-  claim is_repeat(update, earlier)
-
-  if history.size > earlier.size and history[history.size - 1].topic_id != update.topic_id {
-    keeps_value(earlier, history[..history.size - 1], update)
-  }
 }

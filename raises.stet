@@ -69,7 +69,6 @@ pub fn Raises.add_topic(edit self, history: ProofOnly<List<Update<T>>>) {
   claim identical(@acknowledged, old @acknowledged)
 
   @waiting.push(Waiting {})
-  prove every id: TopicId { identical(@of(id), (old self).of(id)) }
 }
 
 // Takes in a published update, and keeps it if it's a raise.

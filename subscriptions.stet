@@ -196,9 +196,7 @@ fn Subscription.collect(
   }
 
   if not @mailbox.gather(values, budget) { return :unfinished }
-  spec gathered = @mailbox
   @mailbox.hand_over(edit tray)
-  proof mailboxes.level_follows(gathered, @mailbox, values.history)
   @delivered_through = @mailbox.cut_sequence
   @last_delivery = proof_only(@mailbox.last_cut)
   :delivered

@@ -145,8 +145,6 @@ pub proof fn after_routine<T: Plain>(raises: Raises<T>, history: [Update<T>], up
   require raises.await_repeat(history, update.topic_id), update.level == update.previous_level
   require update.unacknowledged_level == raises.worst_level(update.topic_id)
   claim raises.follow(history + [update])
-
-  histories.after_next(history, update)
 }
 
 pub proof fn ignore_quiet_values<T: Plain>(
@@ -159,20 +157,8 @@ pub proof fn ignore_quiet_values<T: Plain>(
   claim raises.follow(history)
 
   if history.size > earlier.size {
-    rest = history[..history.size - 1]
-    last = history[history.size - 1]
-    ignore_quiet_values(raises, earlier, rest)
-    after_routine(raises, rest, last)
-    prove identical(rest + [last], history)
-  } else {
-    prove identical(earlier, history)
+    ignore_quiet_values(raises, earlier, history[..history.size - 1])
   }
-}
-
-pub proof fn keeps_the_worst<T: Plain>(raises: Raises<T>, history: [Update<T>], id: TopicId) {
-  require raises.follow(history)
-  claim raises.is_worst(raises.worst_kept(id), id, history)
-  claim unacknowledged_in(history, id) == raises.worst_level(id)
 }
 
 // A waiting raise shows in its topic's latest update, at any instant since.
@@ -185,6 +171,4 @@ pub proof fn shows_at<T: Plain>(
   require raises.follow(history), earlier.is_prefix_of(history)
   require 0 <= at < earlier.size, raises.is_waiting(earlier[at])
   claim severity(unacknowledged_in(earlier, earlier[at].topic_id)) >= severity(earlier[at].level)
-
-  histories.latest_is_last(earlier, earlier[at].topic_id)
 }
