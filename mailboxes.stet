@@ -99,7 +99,7 @@ pub type Mailbox<T: Plain> {
   pub readonly watches: List<Watch> = [],
   // The same as a set, and each page's position in `watches`.
   pub readonly topics: ProofOnly<SpecSet<TopicId>> = proof_only(SpecSet<TopicId>()),
-  pub readonly positions: ProofOnly<SpecMap<Page, u32>> = proof_only(SpecMap<Page, u32>()),
+  pub readonly positions: Map<Page, u32> = Map(),
   watched_count: Size = 0,
   // The positions of the watches that have something unread.
   pub readonly unread_watches: List<u32> = [],
@@ -248,6 +248,13 @@ pub fn Mailbox.has_unread(self) -> Bool {
   not @unread_watches.is_empty()
 }
 
+pub fn Mailbox.is_watching(self, id: TopicId) -> Bool {
+  claim result == @topics.has(id)
+
+  topic = Group.of(id)
+  @positions.get(topic.page) is some(at) and @watches[at].members & topic.members != 0
+}
+
 // Returns whether it awaits any topic of this watch's page.
 pub fn Mailbox.is_listening(self, at: u32) -> Bool {
   claim result == @listens_to(@watches[at].page)
@@ -258,7 +265,10 @@ pub fn Mailbox.is_listening(self, at: u32) -> Bool {
 // Adds an empty watch for a page that has none yet, and returns its position.
 internal fn Mailbox.add_watch(edit self, page: Page) -> u32 {
   proved require not @positions.has(page)
-  claim identical(@positions, (old @positions).with_entry(page, result))
+  claim every other: Int {
+    @positions.get(other) == if other == page { result } else { (old @positions).get(other) }
+  }
+
   claim @watches == old @watches + [Watch { page }]
   claim @is_level_with(old self) and @has_unread() == (old self).has_unread()
   claim @listens_as(old self)
@@ -267,7 +277,7 @@ internal fn Mailbox.add_watch(edit self, page: Page) -> u32 {
   @unread_watches.reserve(@watches.size - @unread_watches.size)
   @owed_watches.reserve(@watches.size - @owed_watches.size)
   at = u32(@watches.size - 1)
-  @positions = proof_only(@positions.with_entry(page, at))
+  @positions[page] = at
   at
 }
 
@@ -299,6 +309,9 @@ internal fn Mailbox.watch(edit self, at: u32, members: u64, edit values: Table<T
   watch.members |= added
   @watched_count += added.count_ones()
   values.arm(Group { page: watch.page, members: added })
+
+  // The prover can find this alone, but only by its longer search.
+  proof keeps_awaiting((old @watches)[at], @watches[at], added)
 
   // No other page's topics change, and nothing becomes unread or owed.
   proof one_watch_changes(@positions, old @watches, @watches, at)

@@ -385,11 +385,7 @@ pub fn Subscriptions.is_watching(self, seat: Size, id: TopicId) -> Bool {
     result == subscription.mailbox.topics.has(id)
   }
 
-  topic = Group.of(id)
-  watchers = @watchers.get(topic.page) else return false
-  watcher = watchers.last_where(other => other.seat == seat) else return false
-  is_seated(watcher, @seats)
-    and seated_at(@seats, seat).mailbox.watches[watcher.watch].members & topic.members != 0
+  seated_at(@seats, seat).mailbox.is_watching(id)
 }
 
 pub fn Subscriptions.remove(edit self, ticket: Ticket) -> Subscription<T>? {

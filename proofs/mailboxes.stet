@@ -3,7 +3,7 @@
 part of mailboxes
 
 // The watch of a topic's page, which is empty if there's none.
-spec fn watch_of(positions: SpecMap<Page, u32>, watches: [Watch], id: TopicId) -> Watch {
+spec fn watch_of(positions: Map<Page, u32>, watches: [Watch], id: TopicId) -> Watch {
   if positions.get(id / 64) is some(at) and at < watches.size {
     watches[at]
   } else {
@@ -12,16 +12,12 @@ spec fn watch_of(positions: SpecMap<Page, u32>, watches: [Watch], id: TopicId) -
 }
 
 // So no page has two watches.
-spec fn are_positions(positions: SpecMap<Page, u32>, watches: [Watch]) -> Bool {
+spec fn are_positions(positions: Map<Page, u32>, watches: [Watch]) -> Bool {
   (every at, watch in watches { positions.get(watch.page) is some(found) and found == at })
     and every page, at in positions { at < watches.size and watches[at].page == page }
 }
 
-spec fn are_members(
-  topics: SpecSet<TopicId>,
-  positions: SpecMap<Page, u32>,
-  watches: [Watch],
-) -> Bool {
+spec fn are_members(topics: SpecSet<TopicId>, positions: Map<Page, u32>, watches: [Watch]) -> Bool {
   every id: TopicId {
     topics.has(id) == has_bit(watch_of(positions, watches, id).members, id % 64)
   }
@@ -54,7 +50,7 @@ proof fn few_positions(listed: [u32], limit: Int) {
   pigeonhole_in_range(listed, at => Int(at), 0, limit)
 }
 
-spec fn is_owed(positions: SpecMap<Page, u32>, watches: [Watch], id: TopicId) -> Bool {
+spec fn is_owed(positions: Map<Page, u32>, watches: [Watch], id: TopicId) -> Bool {
   has_bit(watch_of(positions, watches, id).owed, id % 64)
 }
 
@@ -63,7 +59,7 @@ spec fn is_gathered<T: Plain>(
   copies: [Update<T>],
   cut: Cut<T>,
   skipped: Int,
-  positions: SpecMap<Page, u32>,
+  positions: Map<Page, u32>,
   watches: [Watch],
 ) -> Bool {
   are_latest(
@@ -265,12 +261,7 @@ pub proof fn ignores_quiet_values<T: Plain>(
   }
 }
 
-proof fn one_watch_changes(
-  positions: SpecMap<Page, u32>,
-  before: [Watch],
-  after: [Watch],
-  at: Int,
-) {
+proof fn one_watch_changes(positions: Map<Page, u32>, before: [Watch], after: [Watch], at: Int) {
   require 0 <= at < before.size, are_positions(positions, before)
   require are_others_unchanged(before, after, at), after[at].page == before[at].page
   claim are_positions(positions, after)
@@ -310,6 +301,11 @@ proof fn joins_bits(before: u64, more: u64) {
   }
 
   claim before | (more & ~before) == before | more
+}
+
+proof fn keeps_awaiting(before: Watch, after: Watch, added: u64) {
+  require after.members == before.members | added, after.unread == before.unread
+  claim if before.awaited() != 0 { after.awaited() != 0 }
 }
 
 proof fn keeps_bits(part: u64, whole: u64) {

@@ -3,7 +3,7 @@
 // hundred times slower or worse, so the limit can leave room for a busy machine.
 
 import clock { FineClock }
-import telemetry { Bus, Sample }
+import telemetry { Acknowledgement, Bus, Level, Sample }
 
 locked port Telemetry = Bus<F64>
 
@@ -28,6 +28,11 @@ fn main() {
       for has_plotter in [false, true] { compare(Case { stalled, frame_size, has_plotter }) }
     }
   }
+
+  // Publishers wait while a list is acknowledged.
+  (alone, beside) = (quickest_list(0), quickest_list(stalled_count))
+  Console.print("a list of acknowledgements took {alone} ns alone, and then {beside} ns")
+  if beside > most_slowdown * alone { panic("stalled consoles slow acknowledging down") }
 }
 
 fn compare(case: Case) {
@@ -72,4 +77,32 @@ fn quickest_pass(case: Case, console_count: Size) -> Int {
 fn publish(frame: [Sample<F64>]) {
   [sample] = frame else return Telemetry.publish_all(frame)
   Telemetry.publish(sample.topic, sample.value, sample.level)
+}
+
+// Returns the nanoseconds that it takes to acknowledge a raise of every name.
+fn quickest_list(console_count: Size) -> Int {
+  with Telemetry = Bus<F64>.new(name_count) {
+    topics = List.filled_by(name_count, n => Telemetry.register("busy/{n}"))
+    var console = telemetry.subscribe(Telemetry, [""], 0)
+    _ = console.receive(Telemetry)
+    _stalled = List.filled_by(console_count, _ => telemetry.subscribe(Telemetry, [""], 4))
+    times = List.filled_by(20, _ => {
+      for level in [Level.normal, :critical] {
+        Telemetry.publish_all(topics.map(topic => Sample { topic, value: 0.0, level }))
+      }
+
+      _ = console.receive(Telemetry)
+      :overflowed(overflow) = console.delivery() else panic("its queue has no room")
+      list = overflow.picture.map(update => Acknowledgement {
+        topic_id: update.topic_id,
+        sequence: update.sequence,
+      })
+
+      start = FineClock.nanos()
+      console.acknowledge(Telemetry, list)
+      FineClock.nanos() - start
+    })
+
+    times.min() else panic("there were lists")
+  }
 }
