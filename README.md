@@ -3,9 +3,10 @@
 An in-process publishing bus for consoles that may be far slower than its publishers. Publishers
 post values under names such as `sat1/power/battery`. A subscriber chooses branches, gets a
 consistent opening picture, and then gets what changes. Its mailbox doesn't grow as it falls
-behind: an unread routine value is replaced by its successor, while alarm changes are queued in full.
-If that queue overflows, the subscriber is told so and given a fresh picture. No publisher waits for a
-console to read.
+behind: an unread routine value is replaced by its successor, while alarm changes are queued in
+full. If that queue overflows, the subscriber is told so and given a fresh picture. No publisher
+waits for a console to read. An alarm stays in view, however brief it was, until a controller
+acknowledges it.
 
 ## Using it
 
@@ -79,9 +80,68 @@ To try it: `stet build demo/main.stet -o tmp/demo && tmp/demo`.
 | `with_subscription(Telemetry, branches, alarm_capacity, body)` | Subscribes while `body` runs. The branch `""` has every name. `subscribe` and `unsubscribe` do the same by hand, but then nothing frees the mailbox of a console that crashes. |
 | `console.receive(Telemetry, timeout)` | Waits for news and takes all of it. It returns false once the bus is closed and read to its end. The timeout is optional, and `0s` polls. |
 | `console.delivery()` | Returns what `receive` took: `:opening`, `:changes` or `:overflowed`. |
+| `console.acknowledge(Telemetry, acknowledgements)` | Acknowledges raises, for every console. No delivery has just a part of the list. |
+| `Telemetry.waiting_raise(id)` | Returns what tripped a name: the value, level and sequence of the latest waiting raise at its unacknowledged level, or none. |
 
-After applying any delivery in order, a console has the values that its branches all had at one
-instant. NOTES.md has the finer rules.
+After applying any delivery in order, a console has the values and unacknowledged levels that its
+branches all had at one instant. NOTES.md has the finer rules.
+
+## Acknowledging
+
+A *raise* is an alarm change to a worse level. It waits until it's acknowledged, even if the name
+returns to normal or nobody is subscribed. Every update has an `unacknowledged_level`, which is the
+worst level among its name's waiting raises, or else normal.
+
+```stet
+import ground/telemetry { Acknowledgement, Bus }
+
+locked port Telemetry = Bus<F64>
+
+fn main() {
+  with Telemetry = Bus<F64>.new(max_names: 1000) {
+    // The battery dips before any console is open.
+    battery = Telemetry.register("sat1/power/battery")
+    Telemetry.publish(battery, 22.5, :critical)
+    Telemetry.publish(battery, 27.8, :normal)
+
+    telemetry.with_subscription(Telemetry, ["sat1"], 64, (edit console) => {
+      _ = console.receive(Telemetry)
+      :opening([seen]) = console.delivery() else panic("one name has a value")
+      Console.print("{seen.value} {seen.level}, unacknowledged {seen.unacknowledged_level}")
+      if Telemetry.waiting_raise(seen.topic_id) is some(raise) {
+        Console.print("tripped by {raise.value} {raise.level}")
+      }
+
+      // Give the sequence of the update that the controller saw, so that a later raise still waits.
+      console.acknowledge(Telemetry, [
+        Acknowledgement { topic_id: seen.topic_id, sequence: seen.sequence },
+      ])
+
+      _ = console.receive(Telemetry)
+      :changes([next]) = console.delivery() else panic("the acknowledgement published an update")
+      Console.print("{next.value} {next.level}, unacknowledged {next.unacknowledged_level}")
+    })
+  }
+}
+```
+
+```text
+27.8 normal, unacknowledged critical
+tripped by 22.5 critical
+27.8 normal, unacknowledged normal
+```
+
+An acknowledgement that lowers the unacknowledged level publishes one routine update, so every
+console on that name sees that the alarm is being handled. Any other succeeds and publishes nothing.
+A list that's refused changes nothing, and fails with one of these:
+
+| Problem | Why |
+|-|-|
+| `:closed` | The bus is closed. |
+| `:wrong_bus` | The bus isn't the console's own. |
+| `:no_opening_picture` | The console has yet to `receive`. |
+| `:not_in_branches(id)` | The id isn't that of a name in the console's branches. |
+| `:beyond_last_delivery(sequence)` | The sequence is beyond the instant of the console's last delivery. |
 
 ## Speed and memory
 
@@ -108,13 +168,13 @@ of them in frames, beside 40 consoles. These are its medians on four shared x86-
 | A fresh picture of 500 names | 14 µs |
 | A fresh picture of 5,000 names | 57 µs |
 | A fresh picture of every name | 1.6 ms |
-| The process's peak memory | 17 MB |
+| The process's peak memory | 21 MB |
 
 Most of that time goes on the lock, which the two publishers compete for, so post frames where you
 can. A stand-in that only locks and stores, with no consoles, takes about 2.2 s.
 
-These times are from bench/main.stet, with one publisher and every reader on all the names. A stalled
-console never reads, and the sluggish ones overflow all the time.
+These times are from bench/main.stet, with one publisher and every reader on all the names. A
+stalled console never reads, and the sluggish ones overflow all the time.
 
 | Names | Values in a call | Consoles | Time for a value | 99.9% of calls |
 |-:|-:|-|-:|-:|
@@ -134,11 +194,18 @@ a large bus:
 - If the names have more different parts or branches than `max_names`, a `register` has to regrow a
   table now and then. With a million names, that took up to 40 ms.
 
-With F64 values, the bus takes about 40 bytes for a name, about 90 for each branch that has names
-below it, and one copy of each different part of a name. A subscriber takes 24 bytes for each name
-that it watches, about 100 for each run of 64 ids that has any of them, and 72 for each place in its
-alarm queue. It grows only when names are added to its branches. The room for `max_names` and for an
-alarm queue is reserved at the start, so a huge number in place of "no limit" runs out of memory.
+A list of acknowledgements holds the lock from start to finish, as a frame does. In
+bench/acknowledging.stet, each took 18 ns in the order of their ids and 100 to 130 ns in a random
+order, and 1,000 stalled consoles made no difference. So a list of 100,000 holds publishers up for 2
+to 10 ms, and one of a million for 18 to 130 ms. Split a list that needn't take effect all at once.
+
+With F64 values, the bus takes about 78 bytes for a name, about 90 for each branch that has names
+below it, and one copy of each different part of a name. Of the 78, 36 are room for the name's
+latest warning raise and latest critical raise, each with its value, so nothing grows with the
+number of raises or acknowledgements. A subscriber takes 24 bytes for each name that it watches,
+about 140 for each run of 64 ids that has any of them, and 72 for each place in its alarm queue. It
+grows only when names are added to its branches. The room for `max_names` and for an alarm queue is
+reserved at the start, so a huge number in place of "no limit" runs out of memory.
 
 In a server's request, a worker or `tasks.isolated`, the runtime copies a delivery out of the bus,
 so there its buffers are regrown each time. Give a busy console a thread or a plain task.
@@ -150,8 +217,9 @@ cover any order of calls on the locked bus, so values may be published, and name
 reader's steps. rules.stet has the spec's rules, and histories.stet the words that they use.
 
 **Publishing**
-- A value or a frame goes into the history whole and in order, and nothing else does. It's refused
-  just if the bus is closed or a topic is another bus's, and then nothing changes.
+- A value or a frame goes into the history whole and in order, and nothing else does but the updates
+  from acknowledging. It's refused just if the bus is closed or a topic is another bus's, and then
+  nothing changes.
 - Each value that a mailbox must hear of reaches it. The quick path never takes an alarm change, or
   a value whose name a mailbox watches and hasn't marked as unread.
 - A post replaces that name's unread value, and no other's.
@@ -164,9 +232,21 @@ reader's steps. rules.stet has the spec's rules, and histories.stet the words th
   each name that has changed, once, if that value is routine.
 - If the alarm changes don't all fit, and only then, the subscriber is told that it overflowed. It
   gets the oldest that fit, the count of the rest, and a fresh picture.
-- So there's no gap: a console that applies each delivery has the values of that delivery's instant.
-  A name's values never go backward, and no alarm change is merged.
+- So there's no gap: a console that applies each delivery has the values and unacknowledged levels
+  of that delivery's instant. A name's values never go backward, and no alarm change is merged.
 - A subscriber is told that the bus has ended only if it's closed and nothing is left to read.
+
+**Raises and acknowledging**
+- A new raise waits, and only acknowledging ends that. Between calls, each name's latest update has
+  the worst level among its waiting raises, and `waiting_raise` gives the latest at that level.
+- While a raise waits, a console that watches its name shows that level or a worse one as
+  unacknowledged, after any delivery of a later instant.
+- A list clears just the raises that it covers, and never a later one or another name's.
+- An acknowledgement publishes one update if it lowers its name's unacknowledged level, and
+  otherwise none. That update is routine, and repeats the name's value and level. That a list's
+  updates come in its order is only tested.
+- A list is refused in just the cases in the table above, and then nothing changes. Which reason it
+  gives is only tested, and so is that the subscriber tells the bus truly whether it has received.
 
 **Names**
 - A subscriber gets just the names in its branches, whether they were added before it or after. A
@@ -205,12 +285,17 @@ console is woken and a busy one lets other tasks run, and timeouts and canceling
 and branches are well formed.
 
 - subscribers.tests compares each delivery with a plain log of everything published, over generated
-  steps that also publish in the middle of a delivery.
+  steps that also publish and acknowledge in the middle of a delivery. The log keeps every waiting
+  raise. tests/acknowledging.tests has worked cases.
 - tests/flood.stet has consoles check the spec's rules while several threads publish. It runs in
   simulation, and on real threads with up to a million names.
+- tests/shift.stet has two consoles acknowledge a flood of alarms while a third has stalled, and
+  checks that no delivery has just a part of a list. It runs in simulation, and on real threads with
+  100,000 names.
 - bus.tests counts how many values visit the mailboxes of consoles that have fallen behind. It also
-  checks that publishing allocates nothing, and that the bus's memory stays fixed while consoles
-  come and go. mailboxes.tests checks that reading allocates nothing once a mailbox is open.
+  checks that publishing and acknowledging allocate nothing, and that the bus's memory stays fixed
+  while consoles come and go. mailboxes.tests checks that reading allocates nothing once a mailbox
+  is open.
 - test/stalled_consoles.stet fails if the built bus publishes ten times as slowly beside 1,000
-  stalled consoles as it does without them, with or without a plotter that keeps up. No test holds
-  the code to the times in the tables above.
+  stalled consoles as it does without them, with or without a plotter that keeps up. It does the
+  same for acknowledging. No test holds the code to the times in the tables above.
