@@ -1,11 +1,10 @@
 # Notes
 
 ## Open questions about the spec
-- **Is an opening picture "later" than a raise that came between subscribing and the first
-  `receive`?** Here it isn't. A delivery is later than a raise if its *instant* is, and the opening
-  picture's instant is during the call that subscribes, as it always was. Such a raise shows after
-  the second `receive`, which doesn't wait for it. The same goes for a raise that comes between the
-  steps of a large delivery.
+- **Should acknowledging a branch clear a raise that the console hasn't been shown?** Here it
+  doesn't. The call gives no sequence, and rule 11 rules that out, so it covers raises only up to
+  the instant of the console's last delivery. A later one keeps waiting, and takes another `receive`
+  and another call.
 
 ## Rules that must always hold
 1. My opening picture shows my branches as they were at one instant, and nothing that's published
@@ -28,6 +27,8 @@
 12. After any delivery, my values and unacknowledged levels are those that my branches all had at
     one instant.
 13. Nothing grows with the number of waiting raises or acknowledgements.
+14. Acknowledging a branch never changes a name outside that branch, or outside my own branches.
+15. No delivery has just a part of the updates from acknowledging one branch.
 
 ## Other rules
 - The publisher gives each value its level. The bus knows nothing of limits.
@@ -45,7 +46,8 @@
 - A picture may repeat an update that was already delivered, even an alarm change. It has the same
   `sequence`.
 - The opening picture is from a moment during the call that subscribes. Alarm changes before that
-  moment show only as the levels in it.
+  moment show only as the levels in it. A raise after that moment, even before the first `receive`,
+  shows in the next delivery.
 - A full queue keeps its oldest alarm changes. Those that come after, up to the moment of the fresh
   picture, are counted and dropped. With a capacity of 0, every alarm change is an overflow.
 - A `receive` that times out delivers no changes. One that has begun a delivery finishes it, even
@@ -73,5 +75,14 @@
   a name in the console's branches, or a sequence is beyond the instant of its last delivery. The
   reason is the first of those that applies, and is about the list's first bad acknowledgement.
 - A `receive` that times out is a delivery too, so it moves that instant on.
+- Acknowledging a branch acknowledges each name that's both in it and in the console's own branches,
+  once, in the order of their ids, at the instant of the console's last delivery. It returns how
+  many updates that published. Branches match as they do in subscribing, and one that has none of
+  the console's names is no error.
+- A branch is refused if the bus is closed, if it isn't the console's own, if the console has yet to
+  receive its opening picture, or if the branch has an empty part. The reason is the first of those
+  that applies.
+- The time to acknowledge a branch depends on that branch's size, and not on the bus's or on how
+  many names the console watches.
 - Anyone can look up a name's latest waiting raise at its unacknowledged level, even on a closed
   bus. There's no answer if none is waiting or the id is unknown.
