@@ -220,6 +220,22 @@ pub fn Directory.topics_below(self, branch: Str) -> [Group] {
   @members[@branch_of(link) else return []]
 }
 
+// Returns all of a branch's topics, in the order of their pages, with one group for each page.
+pub fn Directory.topics_in(self, branch: Str) -> List<Group> {
+  var groups = copy @topics_below(branch)
+  if @id_of(branch) is some(id) { insert_in_order(edit groups, Group.of(id)) }
+  groups
+}
+
+fn insert_in_order(edit groups: List<Group>, group: Group) {
+  at = groups.find_where(other => other.page >= group.page) else groups.size
+  if at < groups.size and groups[at].page == group.page {
+    groups[at].members |= group.members
+  } else {
+    groups.insert(at, group)
+  }
+}
+
 // A branch's groups have just the names that are below it.
 pub proof fn groups_are_below(directory: Directory, branch: [u8]) {
   require directory.is_settled()
