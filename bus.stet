@@ -36,7 +36,7 @@ pub unique port type Bus<T: Plain> {
     }
   }
 
-  claim every method except [acknowledge, acknowledge_one] {
+  claim every method except [acknowledge, acknowledge_branch, acknowledge_group, acknowledge_one] {
     identical(@raises.acknowledged, old @raises.acknowledged)
   }
 
@@ -50,9 +50,15 @@ pub unique port type Bus<T: Plain> {
   claim @values.end() <= @directory.names.size and @directory.is_settled()
 
   // Only publishing and acknowledging change the history.
-  claim every method except [publish, publish_all, post, acknowledge, acknowledge_one] {
-    identical(@values.history, old @values.history)
-  }
+  claim every method except [
+    publish,
+    publish_all,
+    post,
+    acknowledge,
+    acknowledge_branch,
+    acknowledge_group,
+    acknowledge_one,
+  ] { identical(@values.history, old @values.history) }
 
   // Only closing closes it.
   claim every method except [close] { @is_closed == old @is_closed }
@@ -321,11 +327,7 @@ fn Bus.check_list(self, ticket: Ticket, has_received: Bool, acknowledgements: [A
     every acknowledgement in acknowledgements { acknowledgement.sequence <= @values.history.size }
   }
 
-  if @is_closed { fail :closed }
-  if not @subscriptions.has(ticket) { fail :wrong_bus }
-  if not has_received { fail :no_opening_picture }
-
-  instant = @subscriptions.delivered_through(ticket.seat) else fail :no_opening_picture
+  instant = @check_console(ticket, has_received)
   prove instant <= @values.history.size
   proof if @subscriptions.seats[ticket.seat] is some(subscription) {
     subscriptions.watches_all(subscription, @directory)
@@ -336,6 +338,15 @@ fn Bus.check_list(self, ticket: Ticket, has_received: Bool, acknowledgements: [A
     if not @subscriptions.is_watching(ticket.seat, topic_id) { fail :not_in_branches(topic_id) }
     if sequence > instant { fail :beyond_last_delivery(sequence) }
   }
+}
+
+// Returns the sequence at the instant of a console's last delivery, or fails with the first reason
+// that it can't acknowledge anything.
+fn Bus.check_console(self, ticket: Ticket, has_received: Bool) -> Int fails Problem {
+  if @is_closed { fail :closed }
+  if not @subscriptions.has(ticket) { fail :wrong_bus }
+  if not has_received { fail :no_opening_picture }
+  @subscriptions.delivered_through(ticket.seat) else fail :no_opening_picture
 }
 
 // Whether the bus is open and the console's own, and the console can have seen all that it lists.
@@ -365,6 +376,35 @@ spec fn Bus.has_cleared(self, before: Bus<T>, acknowledgements: [Acknowledgement
       == (before.raises.is_waiting(update) and every acknowledgement in acknowledgements {
         acknowledgement.topic_id != update.topic_id or acknowledgement.sequence < update.sequence
       })
+  }
+}
+
+// Acknowledges the console's names in a branch, as far as its last delivery, since it can't have
+// seen a later raise. Returns how many updates that published.
+internal fn Bus.acknowledge_branch(
+  edit self,
+  ticket: Ticket,
+  has_received: Bool,
+  branch: Str,
+) -> Size fails Problem uses tasks {
+  instant = @check_console(ticket, has_received)
+  if not names.is_branch(branch) { fail Problem.invalid_name(branch) }
+
+  start = @values.last_sequence
+  for group in @directory.topics_in(branch) {
+    @acknowledge_group(@subscriptions.watched_of(ticket.seat, group), instant)
+  }
+
+  @values.last_sequence - start
+}
+
+// Acknowledges each of a group's topics, in the order of their ids.
+fn Bus.acknowledge_group(edit self, group: Group, sequence: Int) {
+  var rest = group.members
+  while rest != 0 {
+    id = Int(group.page) * groups.page_size + masks.first_set_bit(rest)
+    @acknowledge_one(Acknowledgement { topic_id: u32(id), sequence })
+    rest = masks.clear_first_set_bit(rest)
   }
 }
 

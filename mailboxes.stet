@@ -255,6 +255,12 @@ pub fn Mailbox.is_watching(self, id: TopicId) -> Bool {
   @positions.get(topic.page) is some(at) and @watches[at].members & topic.members != 0
 }
 
+// Returns those of a group's topics that it watches.
+pub fn Mailbox.watched_of(self, group: Group) -> Group {
+  watched: u64 = if @positions.get(group.page) is some(at) { @watches[at].members } else { 0 }
+  Group { page: group.page, members: group.members & watched }
+}
+
 // Returns whether it awaits any topic of this watch's page.
 pub fn Mailbox.is_listening(self, at: u32) -> Bool {
   claim result == @listens_to(@watches[at].page)

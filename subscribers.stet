@@ -129,6 +129,17 @@ pub fn Subscriber.acknowledge(self, bus: port Bus<T>, acknowledgements: [Acknowl
   bus.acknowledge(@ticket, @has_received, acknowledgements)
 }
 
+// Acknowledges, for every console, the raises of the names that are both in a branch and in the
+// subscriber's own branches. The branch "" has all of its names. A raise that came after the
+// instant of its last delivery keeps waiting.
+//
+// Each name whose unacknowledged level is lowered publishes a routine update, in the order of their
+// ids, and no delivery has just a part of them. Returns how many there were.
+pub fn Subscriber.acknowledge_branch(self, bus: port Bus<T>, branch: Str) -> Size fails Problem
+    uses tasks {
+  bus.acknowledge_branch(@ticket, @has_received, branch)
+}
+
 pub fn Subscriber.unsubscribe(take self, bus: port Bus<T>) fails Problem { _ = bus.detach(@ticket) }
 
 // Fills the tray with the next delivery. That has a bounded number of steps, so a task that's

@@ -388,6 +388,11 @@ pub fn Subscriptions.is_watching(self, seat: Size, id: TopicId) -> Bool {
   seated_at(@seats, seat).mailbox.is_watching(id)
 }
 
+// Returns those of a group's topics that a subscription watches.
+pub fn Subscriptions.watched_of(self, seat: Size, group: Group) -> Group {
+  seated_at(@seats, seat).mailbox.watched_of(group)
+}
+
 pub fn Subscriptions.remove(edit self, ticket: Ticket) -> Subscription<T>? {
   claim (result is not none) == (old self).has(ticket)
   claim identical(

@@ -4,9 +4,10 @@ pub module
 
 part bus, subscribers, rules
 
+import masks
 import tasks
 import ./directories { Directory }
-import ./groups
+import ./groups { Group }
 import ./histories {
   Cut, alarm_changes, are_latest, goes_worse, has_only_repeats, is_history, is_queue_of, latest,
   severity, unacknowledged_in,
