@@ -123,6 +123,7 @@ type Step =
   | acknowledge(Seat, List<(Name, Age)>)
   // Acknowledges each waiting raise in the reader's branches, as far as its last delivery.
   | acknowledge_all(Seat)
+  | acknowledge_branch(Seat, Branch)
   | unsubscribe(Seat)
 
 type Reader {
@@ -214,6 +215,30 @@ fn World.acknowledge(edit self, seat: Seat, pairs: [(Sensor, Age)]) {
   for acknowledgement in list { @check_lookup(acknowledgement.topic_id) }
 }
 
+fn World.acknowledge_branch(edit self, seat: Seat, branch: Branch) {
+  plain = @readers[seat].plain
+  instant = plain.read_count else {
+    expect @readers[seat].real.acknowledge_branch(
+      Modeled, branch.spelling,
+    ) fails Problem.no_opening_picture
+    return
+  }
+
+  // Even a name that isn't acknowledged is looked up afterward, if it had a raise.
+  raised = Set.of(@waiting.map(raise => raise.sensor))
+  ids = @sensors.keys().filter(id => raised.has(@sensors[id])).sorted()
+  log_size = @log.size
+  for id in ids {
+    sensor = @sensors[id]
+    if branch.members.has(sensor.name) and plain.watches(sensor) {
+      @log_acknowledgement(sensor, instant)
+    }
+  }
+
+  expect @readers[seat].real.acknowledge_branch(Modeled, branch.spelling) == @log.size - log_size
+  for id in ids { @check_lookup(id) }
+}
+
 fn World.run(edit self, step: Step) {
   match step {
     :register(name) => _ = Modeled.register(name.spelling)
@@ -240,6 +265,7 @@ fn World.run(edit self, step: Step) {
       watched = @waiting.filter(raise => reader.plain.watches(raise.sensor))
       @acknowledge(seat, watched.map(raise => (raise.sensor, Age(0))))
     }
+    :acknowledge_branch(seat, branch) => if @readers.has(seat) { @acknowledge_branch(seat, branch) }
     :unsubscribe(seat) => if @readers.swap_remove(seat) is some(reader) {
       (take reader.real).unsubscribe(Modeled)
     }
@@ -315,7 +341,7 @@ test "every delivery is what the log says it should be, over many pages" (seed: 
 
 fn random_step(edit rng: random.Rng) -> Step {
   seat = pick(edit rng, Seat.all)
-  match rng.below(46) {
+  match rng.below(48) {
     0 => :unsubscribe(seat)
     1..=4 => :attach(seat, pick(edit rng, Branch.all), rng.choice(Branch.all), rng.below(4))
     5..=20 => :collect_once(seat)
@@ -323,6 +349,7 @@ fn random_step(edit rng: random.Rng) -> Step {
     22..=30 => :publish(pick(edit rng, Name.all), :normal)
     31..=39 => :publish(pick(edit rng, Name.all), pick(edit rng, Level.all))
     40 => :acknowledge_all(seat)
+    41..=42 => :acknowledge_branch(seat, pick(edit rng, Branch.all))
     else => :acknowledge(seat, List.filled_by(1 + rng.below(2), _ => {
       (pick(edit rng, Name.all), pick(edit rng, [Age(-1), 0, 0, 0, 1, 3, 10]))
     }))
