@@ -13,7 +13,11 @@ pub data Plan {
   round_count: Size,
   // Each acknowledging console's.
   alarm_capacities: [Size; 2],
+  methods: [Method; 2] = [:by_list, :by_list],
 }
+
+// How a console acknowledges what it's shown.
+pub type Method = by_list | by_branch
 
 fn Plan.name_count(self) -> Size { @frame_count * @frame_size }
 
@@ -41,7 +45,8 @@ pub fn run(plan: Plan) -> Int {
     var stalled = telemetry.subscribe(Telemetry, [""], 64), screen = blank_screen(plan)
     _ = stalled.receive(Telemetry)
     cores.each(3, thread => {
-      if thread == 2 { publish(plan) } else { acknowledge(plan, plan.alarm_capacities[thread]) }
+      if thread == 2 { return publish(plan) }
+      acknowledge(plan, plan.alarm_capacities[thread], plan.methods[thread])
     })
 
     _ = stalled.receive(Telemetry, 0s)
@@ -85,7 +90,7 @@ fn publish(plan: Plan) {
   Shift.stop_publishing()
 }
 
-fn acknowledge(plan: Plan, alarm_capacity: Size) {
+fn acknowledge(plan: Plan, alarm_capacity: Size, method: Method) {
   var screen = blank_screen(plan)
   telemetry.with_subscription(Telemetry, [""], alarm_capacity, (edit console) => {
     _ = console.receive(Telemetry)
@@ -98,17 +103,21 @@ fn acknowledge(plan: Plan, alarm_capacity: Size) {
 
       show(edit screen, updates)
       check_frames(plan, screen)
-      console.acknowledge(
-        Telemetry,
-        updates
-          .filter(update => update.unacknowledged_level is not :normal)
-          .map(update => Acknowledgement { topic_id: update.topic_id, sequence: update.sequence }),
-      )
+      match method {
+        :by_list => console.acknowledge(Telemetry, list_for(updates))
+        :by_branch => _ = console.acknowledge_branch(Telemetry, "sensor")
+      }
     }
   })
 }
 
-// A frame's names are raised together and acknowledged in one list, so at any instant they agree.
+fn list_for(updates: [Update<Int>]) -> List<Acknowledgement> {
+  updates
+    .filter(update => update.unacknowledged_level is not :normal)
+    .map(update => Acknowledgement { topic_id: update.topic_id, sequence: update.sequence })
+}
+
+// A frame's names are raised together and acknowledged in one call, so at any instant they agree.
 fn check_frames(plan: Plan, screen: [Update<Int>?]) {
   for frame in screen.chunks(plan.frame_size) {
     insist(
@@ -116,7 +125,7 @@ fn check_frames(plan: Plan, screen: [Update<Int>?]) {
         shown => shown?.value == frame[0]?.value
           and shown?.unacknowledged_level == frame[0]?.unacknowledged_level
       ),
-      "no delivery has just a part of a frame or a list",
+      "no delivery has just a part of a frame, a list or a branch",
     )
   }
 }
