@@ -408,7 +408,7 @@ fn Bus.acknowledge_group(edit self, group: Group, sequence: Int) {
   }
 }
 
-fn Bus.acknowledge_one(edit self, acknowledgement: Acknowledgement) {
+inline fn Bus.acknowledge_one(edit self, acknowledgement: Acknowledgement) {
   spec count = old @values.history.size
   spec was = unacknowledged_in(old @values.history, acknowledgement.topic_id)
 
