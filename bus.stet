@@ -343,6 +343,11 @@ fn Bus.check_list(self, ticket: Ticket, has_received: Bool, acknowledgements: [A
 // Returns the sequence at the instant of a console's last delivery, or fails with the first reason
 // that it can't acknowledge anything.
 fn Bus.check_console(self, ticket: Ticket, has_received: Bool) -> Int fails Problem {
+  claim succeeds == @accepts(ticket, has_received, [])
+  claim if succeeds {
+    result == @instant_of(ticket) and result <= @values.history.size
+  }
+
   if @is_closed { fail :closed }
   if not @subscriptions.has(ticket) { fail :wrong_bus }
   if not has_received { fail :no_opening_picture }
@@ -387,23 +392,139 @@ internal fn Bus.acknowledge_branch(
   has_received: Bool,
   branch: Str,
 ) -> Size fails Problem uses tasks {
+  claim succeeds == ((old self).accepts(ticket, has_received, []) and names.is_branch(branch))
+  claim if fails { identical(self, old self) }
+  claim if succeeds {
+    result == @values.history.size - old @values.history.size
+      and @has_acknowledged(
+        old self,
+        (old self).instant_of(ticket),
+        id => (old self).is_in_both(id, ticket, branch.bytes),
+      )
+  }
+
+  // It never changes a name outside the branch, or outside the console's own.
+  claim every id: TopicId {
+    (old self).is_in_both(id, ticket, branch.bytes)
+      or identical(latest(@values.history, id), latest(old @values.history, id))
+  } by {
+    if not (old self).is_in_both(id, ticket, branch.bytes) {
+      histories.latest_is_unchanged(old @values.history, @values.history, id)
+    }
+  }
+
+  // It never clears a raise that came after the update that the console has for that name.
+  claim every update in old @values.history {
+    if (old @raises).is_waiting(update) and not @raises.is_waiting(update) {
+      (old @subscriptions.seats).get(ticket.seat) is some(some(subscription))
+        and shown(subscription.last_delivery, update.topic_id) is some(seen)
+        and update.sequence <= seen.sequence
+    }
+  } by {
+    if (old @raises).is_waiting(update) and not @raises.is_waiting(update) {
+      was_shown(old self, ticket, branch.bytes, update)
+    }
+  }
+
   instant = @check_console(ticket, has_received)
   if not names.is_branch(branch) { fail Problem.invalid_name(branch) }
 
   start = @values.last_sequence
-  for group in @directory.topics_in(branch) {
-    @acknowledge_group(@subscriptions.watched_of(ticket.seat, group), instant)
+  covered = @topics_in_both(ticket, branch)
+  for done, group in covered {
+    invariant @has_acknowledged(old self, instant, id => any_has(covered[..done], id))
+
+    spec before = @values.history
+    spec earlier = covered[..done]
+    @acknowledge_group(group, instant)
+    proof histories.repeats_add_up(old @values.history, before, @values.history)
+    proof histories.lowerings_add_up(
+      old @values.history,
+      before,
+      @values.history,
+      id => any_has(earlier, id),
+      id => group.has(id),
+    )
   }
 
   @values.last_sequence - start
 }
 
+// Returns the topics that are both in a branch and in a console's own branches.
+fn Bus.topics_in_both(self, ticket: Ticket, branch: Str) -> List<Group> {
+  proved require @subscriptions.seats.get(ticket.seat) is some(some(subscription))
+    and subscription.last_delivery is not none
+  claim are_in_order(result)
+  claim every id: TopicId { any_has(result, id) == @is_in_both(id, ticket, branch.bytes) }
+
+  proof if @subscriptions.seats[ticket.seat] is some(subscription) {
+    subscriptions.watches_all(subscription, @directory)
+  }
+
+  @directory.topics_in(branch).map(group => @subscriptions.watched_of(ticket.seat, group))
+}
+
+// The history's size at the instant of a console's last delivery.
+spec fn Bus.instant_of(self, ticket: Ticket) -> Int {
+  if @subscriptions.seats.get(ticket.seat) is some(some(subscription))
+      and subscription.last_delivery is some(cut) {
+    cut.history.size
+  } else {
+    0
+  }
+}
+
+// Whether a topic's name is both in a branch and in a console's own branches.
+spec fn Bus.is_in_both(self, id: TopicId, ticket: Ticket, branch: [u8]) -> Bool {
+  @directory.names.get(id) is some(name)
+    and names.is_in_branch(name, branch)
+    and @subscriptions.seats.get(ticket.seat) is some(some(subscription))
+    and names.is_chosen(name, subscription.branches)
+}
+
+// Whether just the chosen topics' raises have been cleared, up to a sequence, and all that has been
+// published is a routine update for each one whose unacknowledged level that lowered.
+spec fn Bus.has_acknowledged(
+  self,
+  before: Bus<T>,
+  sequence: Int,
+  is_chosen: fn(TopicId) -> Bool,
+) -> Bool {
+  has_only_repeats(@values.history, before.values.history)
+    and has_only_lowerings(@values.history, before.values.history, is_chosen)
+    and every update: Update<T> {
+      @raises.is_waiting(update)
+        == (before.raises.is_waiting(update)
+          and not (is_chosen(update.topic_id) and update.sequence <= sequence))
+    }
+}
+
 // Acknowledges each of a group's topics, in the order of their ids.
 fn Bus.acknowledge_group(edit self, group: Group, sequence: Int) {
+  proved require sequence <= @values.history.size
+  claim @has_acknowledged(old self, sequence, id => group.has(id))
+
   var rest = group.members
+  spec var from = 0
   while rest != 0 {
+    invariant every k in 0..64 {
+      has_bit(rest, k) == (k >= from and has_bit(group.members, k))
+    }
+
+    invariant @has_acknowledged(old self, sequence, id => group.has(id) and id % 64 < from)
+
     id = Int(group.page) * groups.page_size + masks.first_set_bit(rest)
+    spec before = @values.history
     @acknowledge_one(Acknowledgement { topic_id: u32(id), sequence })
+    proof histories.repeats_add_up(old @values.history, before, @values.history)
+    proof histories.lowerings_add_up(
+      old @values.history,
+      before,
+      @values.history,
+      other => group.has(other) and other % 64 < from,
+      other => other == id,
+    )
+    spec from = masks.first_set_bit(rest) + 1
     rest = masks.clear_first_set_bit(rest)
   }
 }

@@ -3,9 +3,9 @@
 
 part proofs/directories
 
-import ./groups { Group, any_has }
+import ./groups { Group, any_has, are_in_order }
 import ./links { Link, Links }
-import ./names { is_below, separator }
+import ./names { is_below, is_in_branch, separator }
 import ./updates { TopicId }
 
 // The branch "" is the root. Any other is numbered one more than its position in `branches`.
@@ -40,6 +40,9 @@ pub type Directory {
     every id in 0..@names.size {
       any_has(groups, id) == is_above(@paths[branch], path_of(@names[id]))
     }
+  }
+  claim every groups in @members {
+    are_in_order(groups) and every group in groups { group.page <= @names.size / 64 }
   }
 
 pub fn Directory.new(max_names: Size) -> Directory {
@@ -173,6 +176,8 @@ fn Directory.add_part(edit self, part: Str) -> Size {
 }
 
 fn append(edit groups: List<Group>, group: Group) {
+  proved require are_in_order(groups) and every other in groups { other.page <= group.page }
+  claim are_in_order(groups) and every other in groups { other.page <= group.page }
   claim every id: Int {
     any_has(groups, id) == (any_has(old groups, id) or group.has(id))
   }
@@ -221,13 +226,26 @@ pub fn Directory.topics_below(self, branch: Str) -> [Group] {
 }
 
 // Returns all of a branch's topics, in the order of their pages, with one group for each page.
-pub fn Directory.topics_in(self, branch: Str) -> List<Group> {
+internal fn Directory.topics_in(self, branch: Str) -> List<Group> {
+  proved require @is_settled()
+  claim are_in_order(result)
+  claim every id: TopicId {
+    any_has(result, id) == (id < @names.size and is_in_branch(@names[id], branch.bytes))
+  }
+
+  proof groups_are_below(self, branch.bytes)
   var groups = copy @topics_below(branch)
   if @id_of(branch) is some(id) { insert_in_order(edit groups, Group.of(id)) }
   groups
 }
 
 fn insert_in_order(edit groups: List<Group>, group: Group) {
+  proved require are_in_order(groups)
+  claim are_in_order(groups)
+  claim every id: Int {
+    any_has(groups, id) == (any_has(old groups, id) or group.has(id))
+  }
+
   at = groups.find_where(other => other.page >= group.page) else groups.size
   if at < groups.size and groups[at].page == group.page {
     groups[at].members |= group.members

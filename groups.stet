@@ -41,3 +41,10 @@ pub spec fn with_group(topics: SpecSet<TopicId>, group: Group, count: Int) -> Sp
 pub spec fn any_has(groups: [Group], id: Int) -> Bool {
   any group in groups { group.has(id) }
 }
+
+// Whether each group is of a later page than those before it.
+pub spec fn are_in_order(groups: [Group]) -> Bool {
+  every at, group in groups {
+    every earlier in 0..at { groups[earlier].page < group.page }
+  }
+}

@@ -116,6 +116,21 @@ pub spec fn has_only_repeats<T: Plain>(history: [Update<T>], earlier: [Update<T>
     and every at in earlier.size..history.size { is_repeat(history[at], earlier) }
 }
 
+// Whether all that a history has gained is of the chosen topics, in the order of their ids and so
+// at most once for each, and lowers its topic's unacknowledged level.
+pub spec fn has_only_lowerings<T: Plain>(
+  history: [Update<T>],
+  earlier: [Update<T>],
+  is_chosen: fn(TopicId) -> Bool,
+) -> Bool {
+  every at in earlier.size..history.size {
+    is_chosen(history[at].topic_id)
+      and severity(history[at].unacknowledged_level)
+        < severity(unacknowledged_in(earlier, history[at].topic_id))
+      and every other in earlier.size..at { history[other].topic_id < history[at].topic_id }
+  }
+}
+
 // Whether a queue has the oldest of these alarm changes that fit, and has counted the rest.
 pub spec fn is_queue_of<T: Plain>(
   queue: [Update<T>],
@@ -298,4 +313,28 @@ pub proof fn latest_is_last<T: Plain>(history: [Update<T>], id: TopicId) {
 pub proof fn repeats_add_up<T: Plain>(first: [Update<T>], second: [Update<T>], third: [Update<T>]) {
   require has_only_repeats(second, first), has_only_repeats(third, second)
   claim has_only_repeats(third, first)
+}
+
+pub proof fn lowerings_add_up<T: Plain>(
+  first: [Update<T>],
+  second: [Update<T>],
+  third: [Update<T>],
+  is_early: fn(TopicId) -> Bool,
+  is_late: fn(TopicId) -> Bool,
+) {
+  require first.is_prefix_of(second), has_only_lowerings(second, first, is_early)
+  require second.is_prefix_of(third), has_only_lowerings(third, second, is_late)
+  require every early: TopicId {
+    every late: TopicId {
+      if is_early(early) and is_late(late) { early < late }
+    }
+  }
+
+  claim has_only_lowerings(third, first, id => is_early(id) or is_late(id))
+
+  prove every at in second.size..third.size {
+    identical(latest(second, third[at].topic_id), latest(first, third[at].topic_id))
+  } by {
+    latest_is_unchanged(first, second, third[at].topic_id)
+  }
 }

@@ -257,6 +257,9 @@ pub fn Mailbox.is_watching(self, id: TopicId) -> Bool {
 
 // Returns those of a group's topics that it watches.
 pub fn Mailbox.watched_of(self, group: Group) -> Group {
+  claim result.page == group.page
+  claim every id: TopicId { result.has(id) == (group.has(id) and @topics.has(id)) }
+
   watched: u64 = if @positions.get(group.page) is some(at) { @watches[at].members } else { 0 }
   Group { page: group.page, members: group.members & watched }
 }

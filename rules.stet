@@ -142,6 +142,26 @@ internal proof fn keeps_a_raise_in_view<T: Plain>(bus: Bus<T>, cut: Cut<T>, at: 
   raises.shows_at(bus.raises, bus.values.history, cut.history, at)
 }
 
+// Whatever was published under a console's name by the instant of its last delivery, the console
+// shows that update or a later one.
+proof fn was_shown<T: Plain>(bus: Bus<T>, ticket: Ticket, branch: [u8], update: Update<T>) {
+  require any published in bus.values.history { identical(published, update) }
+  require bus.is_in_both(update.topic_id, ticket, branch), update.sequence <= bus.instant_of(ticket)
+  claim bus.subscriptions.seats.get(ticket.seat) is some(some(subscription))
+    and shown(subscription.last_delivery, update.topic_id) is some(seen)
+    and update.sequence <= seen.sequence
+
+  if bus.subscriptions.seats.get(ticket.seat) is some(some(subscription))
+      and subscription.last_delivery is some(cut) {
+    subscriptions.watches_all(subscription, bus.directory)
+    prove cut.history.is_prefix_of(bus.values.history)
+    prove identical(cut.history[update.sequence - 1], update)
+    prove subscription.mailbox.topics.has(update.topic_id)
+    prove cut.topics.has(update.topic_id)
+    histories.latest_is_last(cut.history, update.topic_id)
+  }
+}
+
 // This is `collect_once` on a bus with no lock, since a proof can't see through a port.
 internal fn Subscriber.collect_unlocked(edit self, edit bus: Bus<T>) -> Collected fails Problem {
   proved require @is_in_step_with(bus)

@@ -390,6 +390,11 @@ pub fn Subscriptions.is_watching(self, seat: Size, id: TopicId) -> Bool {
 
 // Returns those of a group's topics that a subscription watches.
 pub fn Subscriptions.watched_of(self, seat: Size, group: Group) -> Group {
+  claim result.page == group.page
+  claim @seats[seat] is some(subscription) and every id: TopicId {
+    result.has(id) == (group.has(id) and subscription.mailbox.topics.has(id))
+  }
+
   seated_at(@seats, seat).mailbox.watched_of(group)
 }
 

@@ -7,10 +7,10 @@ part bus, subscribers, rules
 import masks
 import tasks
 import ./directories { Directory }
-import ./groups { Group }
+import ./groups { Group, any_has, are_in_order }
 import ./histories {
-  Cut, alarm_changes, are_latest, goes_worse, has_only_repeats, is_history, is_queue_of, latest,
-  severity, unacknowledged_in,
+  Cut, alarm_changes, are_latest, goes_worse, has_only_lowerings, has_only_repeats, is_history,
+  is_queue_of, latest, severity, unacknowledged_in,
 }
 import ./mailboxes { Tray }
 import ./names
