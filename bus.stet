@@ -328,7 +328,6 @@ fn Bus.check_list(self, ticket: Ticket, has_received: Bool, acknowledgements: [A
   }
 
   instant = @check_console(ticket, has_received)
-  prove instant <= @values.history.size
   proof if @subscriptions.seats[ticket.seat] is some(subscription) {
     subscriptions.watches_all(subscription, @directory)
   }
@@ -437,7 +436,6 @@ internal fn Bus.acknowledge_branch(
     spec before = @values.history
     spec earlier = covered[..done]
     @acknowledge_group(group, instant)
-    proof histories.repeats_add_up(old @values.history, before, @values.history)
     proof histories.lowerings_add_up(
       old @values.history,
       before,

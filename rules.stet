@@ -153,11 +153,6 @@ proof fn was_shown<T: Plain>(bus: Bus<T>, ticket: Ticket, branch: [u8], update: 
 
   if bus.subscriptions.seats.get(ticket.seat) is some(some(subscription))
       and subscription.last_delivery is some(cut) {
-    subscriptions.watches_all(subscription, bus.directory)
-    prove cut.history.is_prefix_of(bus.values.history)
-    prove identical(cut.history[update.sequence - 1], update)
-    prove subscription.mailbox.topics.has(update.topic_id)
-    prove cut.topics.has(update.topic_id)
     histories.latest_is_last(cut.history, update.topic_id)
   }
 }
