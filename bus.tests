@@ -108,6 +108,19 @@ test "raising and acknowledging allocate nothing, however many there are" {
   expect allocated == 0 and bench.bus.values.last_sequence == (1 + 5 * 13) * name_count
 }
 
+test "acknowledging a branch takes no more memory for many raises than for none" {
+  var bench = Bench.new()
+  var console = bench.open(Subscription.new([""], 4))
+  allocations = [Level.normal, :critical].map(level => {
+    _ = bench.flood(level)
+    bench.read(edit console)
+    sim.bytes_allocated(() => _ = bench.bus.acknowledge_branch(console.ticket, true, "sat0"))
+  })
+
+  expect allocations[0] == allocations[1]
+  expect bench.bus.values.last_sequence == 3 * name_count + name_count / 2
+}
+
 test "catching up allocates nothing, even for many consoles that had stopped listening" {
   var bench = Bench.new()
   var consoles = List.filled_by(20, _ => bench.open(Subscription.new([""], 4)))
