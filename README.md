@@ -81,6 +81,7 @@ To try it: `stet build demo/main.stet -o tmp/demo && tmp/demo`.
 | `console.receive(Telemetry, timeout)` | Waits for news and takes all of it. It returns false once the bus is closed and read to its end. The timeout is optional, and `0s` polls. |
 | `console.delivery()` | Returns what `receive` took: `:opening`, `:changes` or `:overflowed`. |
 | `console.acknowledge(Telemetry, acknowledgements)` | Acknowledges raises, for every console. No delivery has just a part of the list. |
+| `console.acknowledge_branch(Telemetry, branch)` | Acknowledges the console's names in a branch, as far as its last delivery. Returns how many names' unacknowledged levels that lowered. |
 | `Telemetry.waiting_raise(id)` | Returns what tripped a name: the value, level and sequence of the latest waiting raise at its unacknowledged level, or none. |
 
 After applying any delivery in order, a console has the values and unacknowledged levels that its
@@ -143,6 +144,45 @@ A list that's refused changes nothing, and fails with one of these:
 | `:not_in_branches(id)` | The id isn't that of a name in the console's branches. |
 | `:beyond_last_delivery(sequence)` | The sequence is beyond the instant of the console's last delivery. |
 
+### A whole branch
+
+`acknowledge_branch` acknowledges the names that are both in a branch and in the console's own
+branches. They match as in subscribing, so `sat1/power` doesn't have `sat1/powerpack`, and `""` has
+all of the console's names. A branch that has none of them is no error.
+
+```stet
+import ground/telemetry { Bus }
+
+locked port Telemetry = Bus<F64>
+
+fn main() {
+  with Telemetry = Bus<F64>.new(max_names: 1000) {
+    for name in ["sat1/power/battery", "sat1/power/panel", "sat1/powerpack"] {
+      Telemetry.publish(Telemetry.register(name), 0.0, :critical)
+    }
+
+    telemetry.with_subscription(Telemetry, ["sat1"], 64, (edit console) => {
+      _ = console.receive(Telemetry)
+      count = console.acknowledge_branch(Telemetry, "sat1/power")
+      Console.print("{count} acknowledged")
+    })
+  }
+}
+```
+
+```text
+2 acknowledged
+```
+
+It covers the raises up to the instant of the console's last delivery, and a later one keeps
+waiting. So call it between showing a delivery and the next `receive`, or it will cover raises that
+the controller hasn't seen.
+
+Each name whose unacknowledged level is lowered publishes one routine update, in the order of their
+ids, and no delivery has just a part of them. A call that's refused changes nothing, and fails with
+the first of these that applies: `:closed`, `:wrong_bus`, `:no_opening_picture`, or
+`:invalid_name(branch)` if the branch has an empty part.
+
 ## Speed and memory
 
 The bus has one lock, and keeps each name's current value once. A mailbox queues alarm changes, but
@@ -199,6 +239,11 @@ bench/acknowledging.stet, each took 18 ns in the order of their ids and 100 to 1
 order, and 1,000 stalled consoles made no difference. So a list of 100,000 holds publishers up for 2
 to 10 ms, and one of a million for 18 to 130 ms. Split a list that needn't take effect all at once.
 
+A branch holds the lock throughout too, but looks at no name outside it. Ten names took under 0.5 µs
+on a bus of a million, from a console on every name. In a large branch, a name took 13 ns if it was
+lowered and 4 ns if it wasn't, so 100,000 hold publishers up for 1.3 ms and a million for 13 ms. The
+call briefly takes up to about 50 bytes for each run of 64 ids that has any of the branch's names.
+
 With F64 values, the bus takes about 78 bytes for a name, about 90 for each branch that has names
 below it, and one copy of each different part of a name. Of the 78, 36 are room for the name's
 latest warning raise and latest critical raise, each with its value, so nothing grows with the
@@ -247,6 +292,13 @@ reader's steps. rules.stet has the spec's rules, and histories.stet the words th
   updates come in its order is only tested.
 - A list is refused in just the cases in the table above, and then nothing changes. Which reason it
   gives is only tested, and so is that the subscriber tells the bus truly whether it has received.
+- Acknowledging a branch clears just the raises, up to the instant of the console's last delivery,
+  of the names that are both in that branch and in the console's own. It changes no other name, and
+  never clears a raise that came after the update that the console was last given for that name.
+- It publishes one routine update for each name whose unacknowledged level it lowers, in the order
+  of their ids, and nothing else, and returns how many there were.
+- A branch is refused in just the four cases above, and then nothing changes. As with a list, which
+  reason it gives is only tested, and so is telling whether a branch has an empty part.
 
 **Names**
 - A subscriber gets just the names in its branches, whether they were added before it or after. A
@@ -286,16 +338,19 @@ and branches are well formed.
 
 - subscribers.tests compares each delivery with a plain log of everything published, over generated
   steps that also publish and acknowledge in the middle of a delivery. The log keeps every waiting
-  raise. tests/acknowledging.tests has worked cases.
+  raise. tests/acknowledging.tests and tests/acknowledging_branches.tests have worked cases.
 - tests/flood.stet has consoles check the spec's rules while several threads publish. It runs in
   simulation, and on real threads with up to a million names.
 - tests/shift.stet has two consoles acknowledge a flood of alarms while a third has stalled, and
-  checks that no delivery has just a part of a list. It runs in simulation, and on real threads with
-  100,000 names.
+  checks that no delivery has just a part of a list or a branch. It runs in simulation, and on real
+  threads with 100,000 names. test/eclipse.stet acknowledges that many in one branch, and checks
+  that a console on another thread gets them all at once.
 - bus.tests counts how many values visit the mailboxes of consoles that have fallen behind. It also
-  checks that publishing and acknowledging allocate nothing, and that the bus's memory stays fixed
-  while consoles come and go. mailboxes.tests checks that reading allocates nothing once a mailbox
-  is open.
+  checks that publishing and acknowledging a list allocate nothing, that a branch takes no more for
+  many raises than for none, and that the bus's memory stays fixed while consoles come and go.
+  mailboxes.tests checks that reading allocates nothing once a mailbox is open.
 - test/stalled_consoles.stet fails if the built bus publishes ten times as slowly beside 1,000
   stalled consoles as it does without them, with or without a plotter that keeps up. It does the
-  same for acknowledging. No test holds the code to the times in the tables above.
+  same for acknowledging a list. test/small_branch.stet fails if a branch of ten names takes ten
+  times as long on a bus of a million as on one of a thousand. No test holds the code to the times
+  in the tables above.
