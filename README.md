@@ -257,84 +257,90 @@ so there its buffers are regrown each time. Give a busy console a thread or a pl
 
 ## What's proved
 
-The proofs keep a history of everything that's published, which the built bus doesn't store. They
-cover any order of calls on the locked bus, so values may be published, and names added, between a
-reader's steps. rules.stet has the spec's rules, and histories.stet the words that they use.
+These rules are proved of the bus, for any order of calls on it, even if values are published or
+names are added while a console is partway through a delivery. The calls that a console makes pass
+through a thin layer on their way to the bus, and that layer is only tested (see the next section).
+rules.stet has the spec's rules as claims, and histories.stet has the words that they use.
 
 **Publishing**
-- A value or a frame goes into the history whole and in order, and nothing else does but the updates
-  from acknowledging. It's refused just if the bus is closed or a topic is another bus's, and then
-  nothing changes.
-- Each value that a mailbox must hear of reaches it. The quick path never takes an alarm change, or
-  a value whose name a mailbox watches and hasn't marked as unread.
-- A post replaces that name's unread value, and no other's.
+- A value or a frame is published whole and in order. Nothing else is ever published but the updates
+  from acknowledging.
+- It's refused just if the bus is closed or a topic is another bus's, and then nothing changes.
+- A new value replaces that name's unread routine value, and no other name's.
 
 **Deliveries**
-- A delivery is of one instant, that of its *cut*, however many steps it takes. Each cut takes up
-  where the last delivery left off.
-- A picture has the latest value of each name in the subscriber's branches that has had one, once.
-- Changes have every alarm change since the last delivery, in order. Then comes the latest value of
-  each name that has changed, once, if that value is routine.
-- If the alarm changes don't all fit, and only then, the subscriber is told that it overflowed. It
-  gets the oldest that fit, the count of the rest, and a fresh picture.
+- A delivery is of one instant, however long it takes to copy, and takes up where the last left off.
+- A picture has the latest value of each name in the console's branches that has had one, once.
+- A delivery of changes has every alarm change since the last delivery, in order. Then comes the
+  latest value of each name that has changed, once, if that value is routine.
+- If the alarm changes don't all fit, and only then, the console is told that it overflowed. It gets
+  the oldest that fit, the count of the rest, and a fresh picture.
 - So there's no gap: a console that applies each delivery has the values and unacknowledged levels
   of that delivery's instant. A name's values never go backward, and no alarm change is merged.
-- A subscriber is told that the bus has ended only if it's closed and nothing is left to read.
+- A console is told that the bus has ended only if it's closed and nothing is left to read.
 
-**Raises and acknowledging**
-- A new raise waits, and only acknowledging ends that. Between calls, each name's latest update has
-  the worst level among its waiting raises, and `waiting_raise` gives the latest at that level.
+**Raises**
+- A raise waits until it's acknowledged. A name's latest update has the worst level among its
+  waiting raises, and `waiting_raise` gives the latest raise at that level.
 - While a raise waits, a console that watches its name shows that level or a worse one as
-  unacknowledged, after any delivery of a later instant.
+  unacknowledged, after any delivery whose instant is later than the raise.
+
+**Acknowledging**
 - A list clears just the raises that it covers, and never a later one or another name's.
-- An acknowledgement publishes one update if it lowers its name's unacknowledged level, and
-  otherwise none. That update is routine, and repeats the name's value and level. That a list's
-  updates come in its order is only tested.
-- A list is refused in just the cases in the table above, and then nothing changes. Which reason it
-  gives is only tested, and so is that the subscriber tells the bus truly whether it has received.
+- One acknowledgement publishes one routine update if it lowers its name's unacknowledged level, and
+  otherwise none. Of a whole list, it's proved that it changes no name's value or level, and
+  publishes at most one routine update for each item. Which updates, in what order, is only tested.
 - Acknowledging a branch clears just the raises, up to the instant of the console's last delivery,
   of the names that are both in that branch and in the console's own. It changes no other name, and
-  never clears a raise that came after the update that the console was last given for that name.
-- It publishes one routine update for each name whose unacknowledged level it lowers, in the order
-  of their ids, and nothing else, and returns how many there were.
-- A branch is refused in just the four cases above, and then nothing changes. As with a list, which
-  reason it gives is only tested, and so is telling whether a branch has an empty part.
+  never clears a raise that came after the last update that was delivered for that name. Whether the
+  controller has seen that update is up to the console.
+- Acknowledging a branch publishes one routine update for each name whose unacknowledged level it
+  lowers, in the order of their ids, and nothing else. It returns how many there were.
+- A list or a branch is refused in just the cases given under "Acknowledging" above, and then
+  nothing changes.
 
 **Names**
-- A subscriber gets just the names in its branches, whether they were added before it or after. A
-  branch has exactly its own name and those below it.
+- A console gets just the names in its branches, whether they were added before it subscribed or
+  after. A branch has exactly its own name and those below it.
 - A name has one topic, and its id leads back to it.
 
 **Memory and cost**
-- A mailbox holds no more alarm changes than its capacity, and no more values than it watches names.
-  Its other lists have at most one item for each run of 64 ids that it watches, and neither posting
-  nor reading changes what it watches.
-- A new subscriber takes a free seat if there's one, and a run of ids lists each seat at most once
-  for alarm changes, and once for routine values.
-- Tidying up after crashed consoles can only remove subscribers that `with_subscription` made, and
-  leaves the rest as they were. That it removes just those whose work has ended is only tested.
-- Once a mailbox has something unread, each routine value that visits it marks more names of that
-  run as unread. When all are marked, no routine value of the run visits it until it's read.
-- After a value has visited the mailboxes, a name in its run stays *armed* only if some mailbox
-  watches it and hasn't marked it. `publish` visits no mailbox for a name that has had a value and
-  isn't armed, unless this value or the one before is an alarm change.
+- However far behind a console falls, its mailbox queues no more alarm changes than its capacity,
+  and holds no more values than it watches names. A delivery that's being read can hold as many
+  alarm changes again. The mailbox's other lists are bounded by the names that it watches too.
+- A new console reuses the place of one that has left, if there is one.
+- A console that has fallen behind soon stops making work for publishers of routine values. Each one
+  that visits its mailbox marks more names as unread, and once all that it watches in a run of 64
+  ids are marked, no routine value of that run visits it until it reads.
+- Once a visit finds that every console on a name has marked it, `publish` visits no mailbox for
+  that name, except for its first value, an alarm change, and the value after one. That
+  `publish_all` does the same is only tested.
+- Tidying up after crashed consoles removes only subscriptions that are marked for it, and leaves
+  the rest as they were. That just `with_subscription` marks them, and that just those whose work
+  has ended are removed, is only tested.
 
 **Where the proofs stop**
-- They're about calls that return. Indexes and counters are checked at run time.
-- They're for the values that this repository uses, which are Int, F64 and one record.
-- They take the lock on trust, and can't see through a port. So what `delivery()` returns is proved
-  for `collect_unlocked`, which makes a reader's step by the same two calls on a bus with no lock.
-- The bounds are on how many items the lists have, and not on bytes or time.
+- They take the lock on trust. It's the lock that keeps a delivery from having just a part of a
+  frame, a list or a branch.
+- They bound how many items are kept, and not bytes, or how long any call takes or holds the lock.
+- They're about calls that return, so they don't rule out a panic. Indexes and counters are checked
+  at run time.
+- They're for the types of value that this repository uses, which are Int, F64 and one record.
 
 `stet prove` takes a few minutes on a new machine. A function with a `proved require` is `internal`,
 since every program that imports the package would otherwise have to prove it again.
 
 ## What's only tested
 
-The reader's side of the lock is only tested: that `subscribe` and `receive` take their steps, pause
-between them and come to an end, that `receive` hands each delivery over once, that a waiting
-console is woken and a busy one lets other tasks run, and timeouts and canceling. So is which names
-and branches are well formed.
+The layer between a console and the bus, in subscribers.stet, is only tested. That covers:
+- That subscribing and acknowledging give the bus the console's own arguments, and that a console
+  can't acknowledge before its first `receive`.
+- That `subscribe` and `receive` come to an end, and `receive` hands each delivery over once. What
+  `delivery()` returns is proved for `collect_unlocked`, a copy of a reader's step with no lock.
+- That a waiting console is woken, a busy one lets other tasks run, and timeouts and canceling work.
+
+Which reason a refusal gives is only tested too, and so is spotting a name or a branch with an empty
+part. These are the main tests:
 
 - subscribers.tests compares each delivery with a plain log of everything published, over generated
   steps that also publish and acknowledge in the middle of a delivery. The log keeps every waiting
