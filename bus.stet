@@ -390,6 +390,7 @@ internal fn Bus.acknowledge_branch(
   ticket: Ticket,
   has_received: Bool,
   branch: Str,
+  _sequence: Int?,
 ) -> Size fails Problem uses tasks {
   claim succeeds == ((old self).accepts(ticket, has_received, []) and names.is_branch(branch))
   claim if fails { identical(self, old self) }

@@ -114,7 +114,7 @@ test "acknowledging a branch takes no more memory for many raises than for none"
   allocations = [Level.normal, :critical].map(level => {
     _ = bench.flood(level)
     bench.read(edit console)
-    sim.bytes_allocated(() => _ = bench.bus.acknowledge_branch(console.ticket, true, "sat0"))
+    sim.bytes_allocated(() => _ = bench.bus.acknowledge_branch(console.ticket, true, "sat0", none))
   })
 
   expect allocations[0] == allocations[1]

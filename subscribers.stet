@@ -135,9 +135,13 @@ pub fn Subscriber.acknowledge(self, bus: port Bus<T>, acknowledgements: [Acknowl
 //
 // Each name whose unacknowledged level is lowered publishes a routine update, in the order of their
 // ids, and no delivery has just a part of them. Returns how many there were.
-pub fn Subscriber.acknowledge_branch(self, bus: port Bus<T>, branch: Str) -> Size fails Problem
-    uses tasks {
-  bus.acknowledge_branch(@ticket, @has_received, branch)
+pub fn Subscriber.acknowledge_branch(
+  self,
+  bus: port Bus<T>,
+  branch: Str,
+  sequence: Int? = none,
+) -> Size fails Problem uses tasks {
+  bus.acknowledge_branch(@ticket, @has_received, branch, sequence)
 }
 
 pub fn Subscriber.unsubscribe(take self, bus: port Bus<T>) fails Problem { _ = bus.detach(@ticket) }

@@ -178,3 +178,66 @@ test "a branch's own name takes its turn by its id, among names that are pages a
   expect next(edit console)
     == "panel(4, 5, warning, normal) power(5, 1, warning, normal) fuse(6, 1, warning, normal)"
 }
+
+test "a raise that was received after the press keeps waiting" {
+  var console = opened()
+  publish([(battery, 22, :critical)])
+  _ = next(edit console)
+  publish([(panel, 5, :critical)])
+  _ = next(edit console)
+  expect console.acknowledge_branch(Ground, "sat1/power", 1) == 1
+  expect next(edit console) == "battery(3, 22, critical, normal)"
+  expect waiting(panel) == Raise { value: 5, level: :critical, sequence: 2 }
+
+  expect console.acknowledge_branch(Ground, "sat1/power") == 1
+  expect next(edit console) == "panel(4, 5, critical, normal)"
+}
+
+test "a branch's sequence needn't be one of its names', and 0 or less covers nothing" {
+  var console = opened()
+  publish([(battery, 22, :critical), (wheel, 9, :warning)])
+  publish([(battery, 28, :normal), (battery, 25, :warning)])
+  _ = next(edit console)
+  for sequence in [0, -1, Int.min_value()] {
+    expect console.acknowledge_branch(Ground, "sat1/power", sequence) == 0
+  }
+
+  expect console.acknowledge_branch(Ground, "sat1/power", 2) == 1
+  expect next(edit console) == "battery(5, 25, warning, warning)"
+  expect waiting(battery) == Raise { value: 25, level: :warning, sequence: 4 }
+  expect waiting(wheel) == Raise { value: 9, level: :warning, sequence: 2 }
+}
+
+test "a name that was raised again after the sequence stays unacknowledged" {
+  var console = opened()
+  publish([(battery, 22, :critical), (battery, 28, :normal), (battery, 21, :critical)])
+  _ = next(edit console)
+  expect console.acknowledge_branch(Ground, "", 1) == 0
+  expect waiting(battery) == Raise { value: 21, level: :critical, sequence: 3 }
+
+  expect console.acknowledge_branch(Ground, "", 3) == 1
+  expect next(edit console) == "battery(4, 21, critical, normal)"
+  expect console.acknowledge_branch(Ground, "", 1) == 0
+  expect waiting(battery) is none
+}
+
+test "a sequence beyond the last delivery is refused, if no other reason applies" {
+  var console = opened()
+  publish([(battery, 22, :critical)])
+  _ = next(edit console)
+  publish([(panel, 5, :critical)])
+  for branch in ["sat1/power", "sat9"] {
+    expect console.acknowledge_branch(Ground, branch, 2) fails Problem.beyond_last_delivery(2)
+  }
+
+  expect console.acknowledge_branch(Ground, "sat1/", 2) fails Problem.invalid_name("sat1/")
+  newcomer = telemetry.subscribe(Ground, ["sat1"], 8)
+  expect newcomer.acknowledge_branch(Ground, "sat1", 3) fails Problem.no_opening_picture
+  with Ground = new_bus() {
+    expect console.acknowledge_branch(Ground, "sat1", 2) fails Problem.wrong_bus
+  }
+
+  Ground.close()
+  expect console.acknowledge_branch(Ground, "sat1", 2) fails Problem.closed
+  expect waiting(battery) == Raise { value: 22, level: :critical, sequence: 1 }
+}
