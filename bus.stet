@@ -383,24 +383,36 @@ spec fn Bus.has_cleared(self, before: Bus<T>, acknowledgements: [Acknowledgement
   }
 }
 
-// Acknowledges the console's names in a branch, as far as its last delivery, since it can't have
-// seen a later raise. Returns how many updates that published.
+// Acknowledges the console's names in a branch, as far as a sequence or else its last delivery. It
+// can't have seen a raise that's later than that delivery. Returns how many updates that published.
 internal fn Bus.acknowledge_branch(
   edit self,
   ticket: Ticket,
   has_received: Bool,
   branch: Str,
-  _sequence: Int?,
+  sequence: Int?,
 ) -> Size fails Problem uses tasks {
-  claim succeeds == ((old self).accepts(ticket, has_received, []) and names.is_branch(branch))
+  spec through = sequence else (old self).instant_of(ticket)
+
+  claim succeeds
+    == ((old self).accepts(ticket, has_received, [])
+      and names.is_branch(branch)
+      and through <= (old self).instant_of(ticket))
   claim if fails { identical(self, old self) }
   claim if succeeds {
     result == @values.history.size - old @values.history.size
       and @has_acknowledged(
         old self,
-        (old self).instant_of(ticket),
+        through,
         id => (old self).is_in_both(id, ticket, branch.bytes),
       )
+  }
+
+  // It never clears a raise that's later than the sequence that it was given.
+  claim every update in old @values.history {
+    if sequence is some(given) and update.sequence > given and (old @raises).is_waiting(update) {
+      @raises.is_waiting(update)
+    }
   }
 
   // It never changes a name outside the branch, or outside the console's own.

@@ -123,7 +123,7 @@ type Step =
   | acknowledge(Seat, List<(Name, Age)>)
   // Acknowledges each waiting raise in the reader's branches, as far as its last delivery.
   | acknowledge_all(Seat)
-  | acknowledge_branch(Seat, Branch)
+  | acknowledge_branch(Seat, Branch, Age?)
   | unsubscribe(Seat)
 
 type Reader {
@@ -133,6 +133,10 @@ type Reader {
   step_instants: List<Size> = [],
   // An opening picture may fit several instants. `plain` has the first, and this is the last.
   last_possible_instant: Size = 0,
+}
+
+fn Reader.sequence_at(self, age: Age) -> Int {
+  if age < 0 { @last_possible_instant + 1 } else { (@plain.read_count else 0) - age }
 }
 
 type World {
@@ -199,7 +203,7 @@ fn World.acknowledge(edit self, seat: Seat, pairs: [(Sensor, Age)]) {
   var list = List<Acknowledgement>()
   for (sensor, age) in pairs {
     topic_id = @register(sensor).id
-    sequence = if age < 0 { @readers[seat].last_possible_instant + 1 } else { instant - age }
+    sequence = @readers[seat].sequence_at(age)
     list.push(Acknowledgement { topic_id, sequence })
     if refusal is none and not plain.watches(sensor) { refusal = :not_in_branches(topic_id) }
     if refusal is none and age < 0 { refusal = :beyond_last_delivery(sequence) }
@@ -215,12 +219,20 @@ fn World.acknowledge(edit self, seat: Seat, pairs: [(Sensor, Age)]) {
   for acknowledgement in list { @check_lookup(acknowledgement.topic_id) }
 }
 
-fn World.acknowledge_branch(edit self, seat: Seat, branch: Branch) {
+fn World.acknowledge_branch(edit self, seat: Seat, branch: Branch, age: Age?) {
   plain = @readers[seat].plain
+  sequence = age.map(given => @readers[seat].sequence_at(given))
   instant = plain.read_count else {
     expect @readers[seat].real.acknowledge_branch(
-      Modeled, branch.spelling,
+      Modeled, branch.spelling, sequence,
     ) fails Problem.no_opening_picture
+    return
+  }
+
+  if sequence is some(beyond) and beyond > instant {
+    expect @readers[seat].real.acknowledge_branch(
+      Modeled, branch.spelling, sequence,
+    ) fails Problem.beyond_last_delivery(beyond)
     return
   }
 
@@ -231,11 +243,12 @@ fn World.acknowledge_branch(edit self, seat: Seat, branch: Branch) {
   for id in ids {
     sensor = @sensors[id]
     if branch.members.has(sensor.name) and plain.watches(sensor) {
-      @log_acknowledgement(sensor, instant)
+      @log_acknowledgement(sensor, sequence else instant)
     }
   }
 
-  expect @readers[seat].real.acknowledge_branch(Modeled, branch.spelling) == @log.size - log_size
+  expect @readers[seat].real.acknowledge_branch(Modeled, branch.spelling, sequence)
+    == @log.size - log_size
   for id in ids { @check_lookup(id) }
 }
 
@@ -265,7 +278,9 @@ fn World.run(edit self, step: Step) {
       watched = @waiting.filter(raise => reader.plain.watches(raise.sensor))
       @acknowledge(seat, watched.map(raise => (raise.sensor, Age(0))))
     }
-    :acknowledge_branch(seat, branch) => if @readers.has(seat) { @acknowledge_branch(seat, branch) }
+    :acknowledge_branch(seat, branch, age) => if @readers.has(seat) {
+      @acknowledge_branch(seat, branch, age)
+    }
     :unsubscribe(seat) => if @readers.swap_remove(seat) is some(reader) {
       (take reader.real).unsubscribe(Modeled)
     }
@@ -339,9 +354,11 @@ test "every delivery is what the log says it should be, over many pages" (seed: 
   compare_with_log(steps, names_per_step: 1 + rng.below(150))
 }
 
+const ages = [Age(-1), 0, 0, 0, 1, 3, 10]
+
 fn random_step(edit rng: random.Rng) -> Step {
   seat = pick(edit rng, Seat.all)
-  match rng.below(48) {
+  match rng.below(50) {
     0 => :unsubscribe(seat)
     1..=4 => :attach(seat, pick(edit rng, Branch.all), rng.choice(Branch.all), rng.below(4))
     5..=20 => :collect_once(seat)
@@ -349,9 +366,10 @@ fn random_step(edit rng: random.Rng) -> Step {
     22..=30 => :publish(pick(edit rng, Name.all), :normal)
     31..=39 => :publish(pick(edit rng, Name.all), pick(edit rng, Level.all))
     40 => :acknowledge_all(seat)
-    41..=42 => :acknowledge_branch(seat, pick(edit rng, Branch.all))
+    41..=42 => :acknowledge_branch(seat, pick(edit rng, Branch.all), none)
+    43..=44 => :acknowledge_branch(seat, pick(edit rng, Branch.all), pick(edit rng, ages))
     else => :acknowledge(seat, List.filled_by(1 + rng.below(2), _ => {
-      (pick(edit rng, Name.all), pick(edit rng, [Age(-1), 0, 0, 0, 1, 3, 10]))
+      (pick(edit rng, Name.all), pick(edit rng, ages))
     }))
   }
 }
