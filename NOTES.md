@@ -1,10 +1,7 @@
 # Notes
 
 ## Open questions about the spec
-- **Should acknowledging a branch clear a raise that the console hasn't been shown?** Here it
-  doesn't. The call gives no sequence, and rule 11 rules that out, so it covers raises only up to
-  the instant of the console's last delivery. A later one keeps waiting, and takes another `receive`
-  and another call.
+None.
 
 ## Rules that must always hold
 1. My opening picture shows my branches as they were at one instant, and nothing that's published
@@ -29,6 +26,7 @@
 13. Nothing grows with the number of waiting raises or acknowledgements.
 14. Acknowledging a branch never changes a name outside that branch, or outside my own branches.
 15. No delivery has just a part of the updates from acknowledging one branch.
+16. Acknowledging a branch never clears a raise that's later than the sequence that I gave.
 
 ## Other rules
 - The publisher gives each value its level. The bus knows nothing of limits.
@@ -76,12 +74,13 @@
   reason is the first of those that applies, and is about the list's first bad acknowledgement.
 - A `receive` that times out is a delivery too, so it moves that instant on.
 - Acknowledging a branch acknowledges each name that's both in it and in the console's own branches,
-  once, in the order of their ids, at the instant of the console's last delivery. It returns how
-  many updates that published. Branches match as they do in subscribing, and one that has none of
-  the console's names is no error.
+  once, in the order of their ids, at the sequence that's given, or else at the instant of the
+  console's last delivery. It returns how many updates that published. Branches match as they do in
+  subscribing, and one that has none of the console's names is no error.
 - A branch is refused if the bus is closed, if it isn't the console's own, if the console has yet to
-  receive its opening picture, or if the branch has an empty part. The reason is the first of those
-  that applies.
+  receive its opening picture, if the branch has an empty part, or if the sequence is beyond the
+  instant of its last delivery. The reason is the first of those that applies, even for a branch
+  that has none of the console's names.
 - The time to acknowledge a branch depends on that branch's size, and not on the bus's or on how
   many names the console watches.
 - Anyone can look up a name's latest waiting raise at its unacknowledged level, even on a closed

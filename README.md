@@ -81,7 +81,7 @@ To try it: `stet build demo/main.stet -o tmp/demo && tmp/demo`.
 | `console.receive(Telemetry, timeout)` | Waits for news and takes all of it. It returns false once the bus is closed and read to its end. The timeout is optional, and `0s` polls. |
 | `console.delivery()` | Returns what `receive` took: `:opening`, `:changes` or `:overflowed`. |
 | `console.acknowledge(Telemetry, acknowledgements)` | Acknowledges raises, for every console. No delivery has just a part of the list. |
-| `console.acknowledge_branch(Telemetry, branch)` | Acknowledges the console's names in a branch, as far as its last delivery. Returns how many names' unacknowledged levels that lowered. |
+| `console.acknowledge_branch(Telemetry, branch, sequence)` | Acknowledges the console's names in a branch, as far as a sequence, or with none as far as its last delivery. Returns how many names' unacknowledged levels that lowered. |
 | `Telemetry.waiting_raise(id)` | Returns what tripped a name: the value, level and sequence of the latest waiting raise at its unacknowledged level, or none. |
 
 After applying any delivery in order, a console has the values and unacknowledged levels that its
@@ -163,7 +163,16 @@ fn main() {
 
     telemetry.with_subscription(Telemetry, ["sat1"], 64, (edit console) => {
       _ = console.receive(Telemetry)
-      count = console.acknowledge_branch(Telemetry, "sat1/power")
+      :opening(screen) = console.delivery() else panic("this is the first delivery")
+
+      // The controller presses the button. Note the highest sequence that's on the screen now.
+      seen = screen.map(update => update.sequence).max() else 0
+
+      // Another alarm arrives before the press is handled, and it has to keep waiting.
+      Telemetry.publish(Telemetry.register("sat1/power/heater"), 0.0, :critical)
+      _ = console.receive(Telemetry)
+
+      count = console.acknowledge_branch(Telemetry, "sat1/power", seen)
       Console.print("{count} acknowledged")
     })
   }
@@ -174,14 +183,14 @@ fn main() {
 2 acknowledged
 ```
 
-It covers the raises up to the instant of the console's last delivery, and a later one keeps
-waiting. So call it between showing a delivery and the next `receive`, or it will cover raises that
-the controller hasn't seen.
+It covers the raises up to and including that sequence, and a later one keeps waiting. The sequence
+needn't be one of those names', and 0 or less covers nothing. If you leave it out, the call covers
+raises up to the instant of the console's last delivery, whether or not the controller has seen them.
 
 Each name whose unacknowledged level is lowered publishes one routine update, in the order of their
 ids, and no delivery has just a part of them. A call that's refused changes nothing, and fails with
-the first of these that applies: `:closed`, `:wrong_bus`, `:no_opening_picture`, or
-`:invalid_name(branch)` if the branch has an empty part.
+the first of these that applies: `:closed`, `:wrong_bus`, `:no_opening_picture`,
+`:invalid_name(branch)` if the branch has an empty part, or `:beyond_last_delivery(sequence)`.
 
 ## Speed and memory
 
@@ -290,10 +299,11 @@ rules.stet has the spec's rules as claims, and histories.stet has the words that
 - One acknowledgement publishes one routine update if it lowers its name's unacknowledged level, and
   otherwise none. Of a whole list, it's proved that it changes no name's value or level, and
   publishes at most one routine update for each item. Which updates, in what order, is only tested.
-- Acknowledging a branch clears just the raises, up to the instant of the console's last delivery,
-  of the names that are both in that branch and in the console's own. It changes no other name, and
-  never clears a raise that came after the last update that was delivered for that name. Whether the
-  controller has seen that update is up to the console.
+- Acknowledging a branch clears just the raises, up to its sequence or else the instant of the
+  console's last delivery, of the names that are both in that branch and in the console's own. It
+  changes no other name. It never clears a raise that's later than the sequence, or than the last
+  update that was delivered for that name. Giving the sequence that the controller saw is up to the
+  console.
 - Acknowledging a branch publishes one routine update for each name whose unacknowledged level it
   lowers, in the order of their ids, and nothing else. It returns how many there were.
 - A list or a branch is refused in just the cases given under "Acknowledging" above, and then

@@ -440,15 +440,17 @@ internal fn Bus.acknowledge_branch(
 
   instant = @check_console(ticket, has_received)
   if not names.is_branch(branch) { fail Problem.invalid_name(branch) }
+  last_covered = sequence else instant
+  if last_covered > instant { fail :beyond_last_delivery(last_covered) }
 
   start = @values.last_sequence
   covered = @topics_in_both(ticket, branch)
   for done, group in covered {
-    invariant @has_acknowledged(old self, instant, id => any_has(covered[..done], id))
+    invariant @has_acknowledged(old self, last_covered, id => any_has(covered[..done], id))
 
     spec before = @values.history
     spec earlier = covered[..done]
-    @acknowledge_group(group, instant)
+    @acknowledge_group(group, last_covered)
     proof histories.lowerings_add_up(
       old @values.history,
       before,

@@ -130,8 +130,11 @@ pub fn Subscriber.acknowledge(self, bus: port Bus<T>, acknowledgements: [Acknowl
 }
 
 // Acknowledges, for every console, the raises of the names that are both in a branch and in the
-// subscriber's own branches. The branch "" has all of its names. A raise that came after the
-// instant of its last delivery keeps waiting.
+// subscriber's own branches. The branch "" has all of its names.
+//
+// It covers raises up to and including `sequence`, which should be the highest that was on the
+// screen when the controller pressed the button. One beyond the instant of the last delivery is
+// refused. With none, it covers them up to that instant, even those that have yet to be shown.
 //
 // Each name whose unacknowledged level is lowered publishes a routine update, in the order of their
 // ids, and no delivery has just a part of them. Returns how many there were.
