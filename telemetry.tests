@@ -520,3 +520,33 @@ test "a console that always has news can be canceled by another task on its thre
   (_, drawn_count) = tasks.race(() => tasks.sleep(10ms), () => plot_flood(timeout))
   expect drawn_count < 20
 }
+
+// A display on sat2 that always has news, and computes for a while after each delivery.
+fn keep_redrawing(time: Duration) {
+  var display = opened("sat2")
+  loop {
+    publish("sat2/clock", 0)
+    _ = display.receive(Telemetry) catch tasks.CancelReason(_) { return }
+    sim.block_core(time)
+  }
+}
+
+test "an alarm that comes with many routine values waits through only a few redraws" {
+  sim.set_max_delay(0ms)
+  with Telemetry = bus_with_short_steps(5001) {
+    var console = opened("sat1")
+    for n in 0..5000 { publish("sat1/{n}", n) }
+    publish("sat1/0", -1, :critical)
+    start = Clock.monotonic()
+    delay = tasks.cancel_when(
+      () => {
+        _ = console.receive(Telemetry)
+        Clock.monotonic() - start
+      },
+      () => keep_redrawing(300ms) catch _ { panic("the display's calls are valid") },
+    )
+
+    expect console.delivery() is :changes(changes) and changes.size == 5000
+    expect delay < 3s
+  }
+}
