@@ -550,3 +550,69 @@ test "an alarm that comes with many routine values waits through only a few redr
     expect delay < 3s
   }
 }
+
+type DeliveryKind = opening | changes | overflowed
+type NameTotal = Int where 1 <= it <= 5000
+type RedrawMs = Int where 20 <= it <= 20_000
+
+// Returns a console on sat1 whose next delivery is of this kind, or none if that's its opening.
+fn behind_by(name_count: Size, kind: DeliveryKind) -> Subscriber<Int>? {
+  console = if kind is :opening { none } else { opened("sat1") }
+  for n in 0..name_count { publish("sat1/{n}", n) }
+  if kind is :overflowed {
+    for n in 0..5 {
+      publish("sat1/0", n, if n % 2 == 0 { :critical } else { :normal })
+    }
+  }
+
+  console
+}
+
+// Takes that delivery, and returns how many names it has.
+fn catch_up(take behind: Subscriber<Int>?) -> Int {
+  var console = take behind else subscribe(Telemetry, ["sat1"], 4)
+  expect console.receive(Telemetry)
+  match console.delivery() {
+    :opening(updates) | :changes(updates) => updates.size
+    :overflowed(overflow) => overflow.picture.size
+  }
+}
+
+test "any delivery waits through only a few redraws, however slow they are" (
+  kind: DeliveryKind,
+  name_count: NameTotal,
+  redraw_ms: RedrawMs,
+) {
+  sim.set_max_delay(0ms)
+  redraw_time = Duration.from_ms(redraw_ms)
+  with Telemetry = bus_with_short_steps(name_count + 1) {
+    var console = behind_by(name_count, kind)
+    start = Clock.monotonic()
+    tasks.cancel_when(
+      () => {
+        expect catch_up(console.take()) == name_count
+        expect Clock.monotonic() - start <= redraw_time * 5
+      },
+      () => keep_redrawing(redraw_time) catch _ { panic("the display's calls are valid") },
+    )
+  }
+}
+
+test "a thread's quick tasks run throughout any delivery, even after one slow turn" {
+  sim.set_max_delay(0ms)
+  (kind, first_turn) = (each(DeliveryKind.all), each(0ms, 3ms))
+  with Telemetry = bus_with_short_steps(10_000) {
+    var console = behind_by(10_000, kind)
+    tasks.cancel_when(
+      () => expect catch_up(console.take()) == 10_000,
+      () => {
+        _ = tasks.sleep(1ms)
+        sim.block_core(first_turn)
+        while tasks.sleep(1ms) is :woke { _ = Telemetry.name_of(0) }
+      },
+    )
+
+    // There are at least 40 steps, and a simulated sleep lasts a millisecond.
+    expect Telemetry.name_of.calls.size >= if first_turn == 0ms { 38 } else { 10 }
+  }
+}
