@@ -51,6 +51,9 @@ None.
 - A `receive` that times out delivers no changes. One that has begun a delivery finishes it, even
   past its timeout or a cancel. A large delivery takes several steps, and what's published during
   them is left for the next.
+- The thread's other tasks run between those steps while they're quick. If their turn takes over
+  2 ms, the console then keeps the thread for a few times as long, which usually finishes the
+  delivery. So it waits through only a few redraws of a slow display.
 - Any other `receive` in a canceled task fails, even the first, and leaves what's unread for later.
 - A closed bus refuses to publish. A late subscriber gets the final picture, and then the end.
 - A topic or a subscriber is refused by any bus but its own.

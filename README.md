@@ -204,6 +204,11 @@ A reader copies its delivery about 8,000 values at a time, and publishers run be
 delivery is still of one instant, because a publisher that would replace a value that the reader
 hasn't reached copies it first.
 
+The other tasks on the reader's thread run between the steps too, as long as they're quick. After a
+slow turn of theirs, the reader keeps the thread for a while, and spins for about 0.2 ms between
+steps to let publishers in. Beside a display that takes 300 ms to redraw, a delivery of a million
+names arrives after two or three redraws.
+
 bench/control_room.stet has two publishers post 200 million values under 100,000 names, nine tenths
 of them in frames, beside 40 consoles. These are its medians on four shared x86-64 cores.
 

@@ -6,6 +6,12 @@ part of telemetry
 // back ahead of waiting publishers. Yielding isn't enough, but the shortest real sleep is.
 const pause_between_steps = 1us
 
+// A sleep also lets the thread's other tasks run. They're quick if it's over this soon.
+const quick_turn = 2ms
+
+// About how long one step of a delivery takes.
+const step_time = 100us
+
 // One reader's end of a subscription.
 pub unique type Subscriber<T: Plain> {
   ticket: Ticket,
@@ -154,16 +160,30 @@ pub fn Subscriber.unsubscribe(take self, bus: port Bus<T>) fails Problem { _ = b
 fn Subscriber.collect(edit self, bus: port Bus<T>) -> Collected {
   // In a worker or an isolated call, the runtime copies the tray's contents at every step.
   @tray.clear()
-  var can_pause = true
+  var steps_before_sleep = 0
   loop {
     collected = @collect_once(bus)
     if collected is not :unfinished { return collected }
 
-    // A canceled task can sleep in a cleanup for 5 s. After that, it's stopped if it keeps trying.
-    if can_pause {
-      can_pause = as_cleanup(() => tasks.sleep(pause_between_steps)) is :woke
+    // Publishers get the lock after every step, even while the reader keeps its thread.
+    if steps_before_sleep == 0 {
+      steps_before_sleep = let_others_run()
+    } else {
+      steps_before_sleep -= 1
+      timing.spin()
     }
   }
+}
+
+// Sleeps, and returns how many steps to take before sleeping again. If the thread's other tasks
+// were slow, that's enough to keep the thread for as long as they did.
+fn let_others_run() -> Size {
+  var has_woken = false
+  waited = timing.time_of(() => has_woken = tasks.sleep(pause_between_steps) is :woke)
+
+  // A canceled task can sleep in a cleanup for 5 s. After that, it's stopped if it keeps trying.
+  if not has_woken { return Size.largest() }
+  if waited <= quick_turn { 0 } else { (waited - quick_turn).micros() / step_time.micros() }
 }
 
 fn Subscriber.collect_once(edit self, bus: port Bus<T>) -> Collected {

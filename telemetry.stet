@@ -17,6 +17,7 @@ import ./names
 import ./raises { Raises }
 import ./subscriptions { Collected, Subscription, Subscriptions, Ticket }
 import ./tables { Table }
+import ./timing
 import ./updates
 
 pub type Acknowledgement = updates.Acknowledgement
