@@ -31,7 +31,7 @@ None.
 ## Other rules
 - The publisher gives each value its level. The bus knows nothing of limits.
 - Names can be added at any time, up to the number that's chosen with the bus, and are never
-  removed.
+  removed. The time to add one grows no faster than the number of consoles.
 - A name is one or more parts with `/` between them, compared byte for byte. A name or a branch with
   an empty part is refused.
 - A branch needn't have any names yet. Those that are added later are delivered too.

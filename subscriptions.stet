@@ -249,7 +249,7 @@ pub type Subscriptions<T: Plain> {
   pub readonly seats: List<Subscription<T>?> = [],
   added_count: Int = 0,
   // Each page's watchers. Those that have left are dropped when a value next visits them, or the
-  // page gets a new one, so that leaving takes no time.
+  // page gets a new name or watcher, so that leaving takes no time.
   watchers: List<List<Watcher>> = [],
   // Those of each page's watchers that await any of its topics. Routine values visit only these.
   listeners: List<List<Watcher>> = [],
@@ -580,12 +580,17 @@ inline fn post_to_watchers<T: Plain>(
   (awaited, has_any_left)
 }
 
+// Whether all of a page's watchers and listeners are still subscribed.
+spec fn Subscriptions.has_none_left(self, page: Page) -> Bool {
+  page < @watchers.size
+    and (every watcher in @watchers[page] { is_seated(watcher, @seats) })
+    and every listener in @listeners[page] { is_seated(listener, @seats) }
+}
+
+// This looks at every watcher of the page, so it mustn't be called once for each of them.
 inline fn Subscriptions.drop_left(edit self, page: Page) {
-  claim identical(@seats, old @seats)
-    and @watchers.size == old @watchers.size
-    and page < @watchers.size
-  claim every watcher in @watchers[page] { is_seated(watcher, @seats) }
-  claim every listener in @listeners[page] { is_seated(listener, @seats) }
+  claim identical(@seats, old @seats) and @watchers.size == old @watchers.size
+  claim @has_none_left(page)
 
   @watchers[page].retain(watcher => is_seated(watcher, @seats))
   @listeners[page].retain(listener => is_seated(listener, @seats))
@@ -600,7 +605,10 @@ internal fn Subscriptions.watch_new_name(edit self, name: Str, id: TopicId, edit
     has_heard_of_name((old @seats)[seat], @seats[seat], name.bytes, id)
   }
 
+  topic = Group.of(id)
+  @drop_left(topic.page)
   for seat in 0..@seats.size {
+    invariant @has_none_left(topic.page)
     invariant @follow(values) and values.is_armed_after(old values) and @continue_from(old self)
     invariant @has_waiting() == (old self).has_waiting() and @seats.size == old @seats.size
     invariant every other in 0..@seats.size {
@@ -612,7 +620,7 @@ internal fn Subscriptions.watch_new_name(edit self, name: Str, id: TopicId, edit
     }
 
     if @seats[seat] is some(subscription) and names.is_in_branches(name, subscription.branches) {
-      @watch(seat, Group.of(id), edit values)
+      @watch(seat, topic, edit values)
     }
   }
 }
@@ -733,6 +741,7 @@ fn Subscriptions.watch_groups(edit self, seat: Size, groups: [Group], edit value
   for done, group in groups {
     invariant has_one_gained(old @seats, @seats, seat, id => any_has(groups[..done], id))
 
+    @drop_left(group.page)
     @watch(seat, group, edit values)
   }
 }
@@ -743,6 +752,8 @@ fn Subscriptions.watch(edit self, seat: Size, group: Group, edit values: Table<T
     and @seats[seat] is some(subscription)
     and (subscription.mailbox.cut_sequence is none
       or every update in values.history { not group.has(update.topic_id) })
+  proved require @has_none_left(group.page)
+  claim @has_none_left(group.page)
   claim @follow(values) and values.is_armed_after(old values)
   claim has_one_gained(old @seats, @seats, seat, id => group.has(id))
 
@@ -768,19 +779,16 @@ fn Subscriptions.watch(edit self, seat: Size, group: Group, edit values: Table<T
 
 // Returns the position of a subscription's watch of a page, and adds that if it has none.
 inline fn Subscriptions.watch_page(edit self, seat: Size, page: Page) -> u32 {
-  proved require seat < @seats.size and @seats[seat] is not none
-  claim has_one_gained(old @seats, @seats, seat, _ => false)
+  proved require seat < @seats.size and @seats[seat] is not none and @has_none_left(page)
+  claim @has_none_left(page) and has_one_gained(old @seats, @seats, seat, _ => false)
   claim (old @seats)[seat] is some(was)
     and @seats[seat] is some(now)
     and now.mailbox.positions.get(page) == result
     and now.mailbox.is_level_with(was.mailbox)
 
-  @drop_left(page)
-  if @watchers[page].last_where(watcher => watcher.seat == seat) is some(watcher) {
-    return watcher.watch
-  }
-
   edit subscription = seated_at(edit @seats, seat)
+  if subscription.mailbox.positions.get(page) is some(known) { return known }
+
   at = subscription.mailbox.add_watch(page)
   @watchers[page].push(Watcher { seat, number: subscription.number, watch: at })
   @listeners[page].reserve(@watchers[page].size - @listeners[page].size)
