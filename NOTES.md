@@ -27,6 +27,7 @@ None.
 14. Acknowledging a branch never changes a name outside that branch, or outside my own branches.
 15. No delivery has just a part of the updates from acknowledging one branch.
 16. Acknowledging a branch never clears a raise that's later than the sequence that I gave.
+17. However large my values are, my reading holds up a publisher only briefly.
 
 ## Other rules
 - The publisher gives each value its level. The bus knows nothing of limits.

@@ -200,9 +200,14 @@ many consoles there are. The other routine values visit just the mailboxes that 
 in the same run of 64 ids, and one that has fallen behind soon awaits none. An alarm change visits
 every mailbox that watches its run.
 
-A reader copies its delivery about 8,000 values at a time, and publishers run between the steps. The
-delivery is still of one instant, because a publisher that would replace a value that the reader
-hasn't reached copies it first.
+A reader copies its delivery about 8,000 small values at a time, and publishers run between the
+steps. The delivery is still of one instant, because a publisher that would replace a value that the
+reader hasn't reached copies it first.
+
+With larger values, a step has fewer of them: about half a megabyte, and at least one value. A
+package can't ask for a type's size, so `Bus.new` times some copies, which takes up to 0.3 ms for
+small values and about 10 ms for large ones. With 20,000 spectra of 8 KB, a publisher's longest wait
+was about 1 ms beside one console, 3 ms beside three, and 5 ms beside eight.
 
 The other tasks on the reader's thread run between the steps too, as long as they're quick. After a
 slow turn of theirs, the reader keeps the thread for a while, and spins for about 0.2 ms between

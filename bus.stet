@@ -11,6 +11,9 @@ pub type Topic { pub readonly id: TopicId, bus_key: tasks.Notify }
 // A value that's ready to be published.
 pub data Sample<T: Plain> { topic: Topic, value: T, level: Level = :normal }
 
+// About how many small values a reader copies before publishers get the lock back.
+const small_values_per_step = 8192
+
 pub unique port type Bus<T: Plain> {
   // Nothing waits on this. It's unique, so it tells this bus's topics from another's.
   key: tasks.Notify,
@@ -20,8 +23,7 @@ pub unique port type Bus<T: Plain> {
   max_names: NameCount,
   directory: Directory,
   subscriptions: Subscriptions<T>,
-  // About how many values a reader copies before publishers get the lock back.
-  names_per_step: Int = 8192,
+  names_per_step: Int = small_values_per_step,
 }
   // No mailbox has missed a value or an alarm change, and none will by the quiet path.
   claim @subscriptions.follow(@values)
@@ -91,9 +93,11 @@ pub fn Bus.new(max_names: NameCount) -> Bus<T> uses tasks {
   claim result.values.history.is_empty() and result.directory.names.is_empty()
   claim result.raises.acknowledged.is_empty()
 
+  per_step =
+    timing.quick_copy_limit<T>(min(max_names, small_values_per_step)) else small_values_per_step
   Bus {
     key: tasks.Notify.new(),
-    values: Table.new(max_names),
+    values: Table.new(max_names, value_cost: small_values_per_step / per_step),
     raises: Raises.new(max_names),
     max_names,
     directory: Directory.new(max_names),
@@ -572,6 +576,7 @@ inline fn Bus.acknowledge_one(edit self, acknowledgement: Acknowledgement) {
 }
 
 // Takes one step toward the reader's next delivery, and the last step leaves that in its tray.
+// allow(repeated-copy): the tray is empty at every step but the last
 internal fn Bus.collect(edit self, ticket: Ticket, edit tray: Tray<T>) -> Collected fails Problem {
   claim succeeds == (old @subscriptions).has(ticket)
   claim if succeeds {

@@ -5,7 +5,8 @@
 //
 // Reading begins with a *cut*, which fixes the instant that the delivery is of. The values that
 // were unread then are *owed*. The reader copies them in steps, and publishers run in between. One
-// that's about to replace an owed value copies it first.
+// that's about to replace an owed value copies it first. Small values are copied a page at a time,
+// and large ones singly.
 
 part proofs/mailboxes
 
@@ -87,6 +88,13 @@ pub data Watch { page: Page, members: u64 = 0, unread: u64 = 0, owed: u64 = 0 }
 
 // Returns the topics whose next value the mailbox has to hear of, even if that's routine.
 pub fn Watch.awaited(self) -> u64 { @members & ~@unread }
+
+// Returns the first of the topics that are owed, or no topic if none is.
+fn Watch.first_owed(self) -> u64 {
+  claim result & ~@owed == 0 and (result == 0) == (@owed == 0)
+
+  @owed & (0 -% @owed)
+}
 
 pub spec fn has_more_unread(watch: Watch, before: Watch) -> Bool {
   before.unread & ~watch.unread == 0 and watch.unread != before.unread
@@ -384,7 +392,7 @@ internal fn Mailbox.post(edit self, at: u32, update: Update<T>, values: Table<T>
     return
   }
 
-  @copy_owed(at, values)
+  @copy_owed(at, topic, values)
   @mark(at, topic)
   proof keeps_bits(topic, @watches[at].unread)
   if update.is_alarm_change() { @queue(update) }
@@ -393,13 +401,16 @@ internal fn Mailbox.post(edit self, at: u32, update: Update<T>, values: Table<T>
 
 // A routine value that the mailbox doesn't await has come for another console's sake, and so may
 // many more. If the mailbox is behind anyway, it marks the whole page, and so hears of no others.
+// Large values that are still owed are left out, apart from one that it copies.
 internal fn Mailbox.opt_out_if_behind(edit self, at: u32, id: TopicId, values: Table<T>) {
   spec watch = (old @watches)[at]
 
   proved require @positions.get(id / 64) == at and @listens_to(id / 64) and @follows(values.history)
   claim @follows(values.history) and are_others_unchanged(old @watches, @watches, at)
   claim if (old self).has_unread() and watch.awaited() & Group.of(id).members == 0 {
-    @watches[at].unread == watch.members and has_more_unread(@watches[at], watch)
+    @watches[at].unread == watch.members & ~@watches[at].owed
+      and (values.has_large_values() or @watches[at].owed == 0)
+      and has_more_unread(@watches[at], watch)
   } else {
     identical(self, old self)
   }
@@ -416,8 +427,9 @@ internal fn Mailbox.opt_out_if_behind(edit self, at: u32, id: TopicId, values: T
   }
 
   if not @has_unread() or @watches[at].awaited() & Group.of(id).members != 0 { return }
-  @copy_owed(at, values)
-  @mark(at, @watches[at].members)
+  @copy_owed(at, @watches[at].first_owed(), values)
+  @mark(at, @watches[at].members & ~@watches[at].owed)
+  proof marks_more(watch, @watches[at], watch.first_owed())
 }
 
 inline fn Mailbox.queue(edit self, update: Update<T>) {
@@ -434,10 +446,10 @@ inline fn Mailbox.queue(edit self, update: Update<T>) {
 
 // Marks some of a watch's topics as unread.
 inline fn Mailbox.mark(edit self, at: u32, topics: u64) {
-  proved require at < @watches.size and @watches[at].owed == 0
+  proved require at < @watches.size and topics & @watches[at].owed == 0
   proved require topics != 0 and topics & ~@watches[at].members == 0
   claim are_others_unchanged(old @watches, @watches, at)
-  claim topics & ~@watches[at].unread == 0
+  claim topics & ~@watches[at].unread == 0 and @watches[at].owed == (old @watches)[at].owed
   claim (old @watches)[at].unread & ~@watches[at].unread == 0
   claim every other: TopicId {
     if (old self).is_unread(other) { @is_unread(other) }
@@ -445,7 +457,8 @@ inline fn Mailbox.mark(edit self, at: u32, topics: u64) {
 
   edit watch = @watches[at]
   if watch.unread == 0 { @unread_watches.push(at) }
-  watch.unread = marked(watch.unread, topics, watch.members)
+  watch.unread = marked(watch.unread, topics, watch.members & ~watch.owed)
+  proof marks_stay_apart((old @watches)[at], @watches[at], topics)
   proof few_positions(@unread_watches, @watches.size)
 
   // No other page's topics change, and this one's marks are all kept.
@@ -465,24 +478,30 @@ fn marked(unread: u64, topics: u64, members: u64) -> u64 {
   if (unread | topics).count_ones() > most_marked_singly { members } else { unread | topics }
 }
 
-// Copies what's owed of one watch to the tray.
-inline fn Mailbox.copy_owed(edit self, at: u32, values: Table<T>) {
+// Copies a topic's value to the tray if it's owed. If values are small, it copies all that's owed
+// of that watch.
+inline fn Mailbox.copy_owed(edit self, at: u32, topic: u64, values: Table<T>) {
+  spec was = (old @watches)[at]
+  spec still_owed = if values.has_large_values() { was.owed & ~topic } else { u64(0) }
+
   proved require at < @watches.size and @follows(values.history)
   claim @follows(values.history)
-  claim @watches == (old @watches).with_item_at(at, Watch { ..(old @watches)[at], owed: 0 })
+  claim @watches == (old @watches).with_item_at(at, Watch { ..was, owed: still_owed })
   claim @owed_watches == old @owed_watches and @visited_count == old @visited_count
   claim every id: TopicId { @is_unread(id) == (old self).is_unread(id) }
 
   edit watch = @watches[at]
-  if watch.owed == 0 { return }
+  copied = if values.has_large_values() { watch.owed & topic } else { watch.owed }
+  if copied == 0 { return }
   values.copy_newer(
-    Group { page: watch.page, members: watch.owed },
+    Group { page: watch.page, members: copied },
     @delivered_sequence,
     edit @tray.latest,
   )
-  proof gathers_watch(old self, at, @tray.latest, values.history)
+  proof gathers_watch(old self, at, copied, @tray.latest, values.history)
   proof few_copies(@tray.latest, @topics)
-  watch.owed = 0
+  watch.owed &= ~copied
+  proof owes_less((old @watches)[at], @watches[at], topic, copied)
 }
 
 // Begins a delivery of all that's unread now, and borrows the reader's tray to put it in. The first
@@ -524,6 +543,9 @@ internal fn Mailbox.cut(edit self, edit tray: Tray<T>, edit values: Table<T>) {
 
   // This allocates only if more names are watched than before. `put_in_order` adds the alarms.
   @tray.latest.reserve(@watched_count + @alarm_capacity)
+
+  // A tray that the runtime copied in has lost its room, and a publisher mustn't have to regrow it.
+  @alarms.reserve_exact(@alarm_capacity)
 
   @owed_watches.clear()
   if @cut_sequence is some(sequence) and @tray.lost_alarms == 0 {
@@ -599,7 +621,8 @@ inline fn owe_unread<T: Plain>(edit watches: [Watch], listed: [u32], edit values
   }
 }
 
-// Copies owed values until about `budget` have been, and returns whether that was all of them.
+// Copies owed values until they have cost about `budget` small ones, and returns whether that was
+// all of them.
 internal fn Mailbox.gather(edit self, values: Table<T>, budget: Int) -> Bool {
   proved require @is_cut and @follows(values.history)
   claim @follows(values.history)
@@ -615,9 +638,10 @@ internal fn Mailbox.gather(edit self, values: Table<T>, budget: Int) -> Bool {
     if spent >= budget { return false }
     at = @owed_watches[@visited_count]
     owed = @watches[at].owed
-    spent += if owed == 0 { 1 } else { page_cost + owed.count_ones() }
-    @copy_owed(at, values)
-    @visited_count += 1
+    @copy_owed(at, @watches[at].first_owed(), values)
+    copied = owed & ~@watches[at].owed
+    spent += if owed == 0 { 1 } else { page_cost + values.value_cost * copied.count_ones() }
+    if @watches[at].owed == 0 { @visited_count += 1 }
   }
 
   true

@@ -6,10 +6,15 @@ import ./updates { Level, TopicId }
 type Rig { mailbox: Mailbox<Int>, values: Table<Int>, tray: Tray<Int> }
 
 // Returns a rig that watches these members of each page, and has read its opening picture.
-fn Rig.new(alarm_capacity: Size, page_count: Size = 1, members: u64 = 0b011) -> Rig {
+fn Rig.new(
+  alarm_capacity: Size,
+  page_count: Size = 1,
+  members: u64 = 0b011,
+  value_cost: Size = 1,
+) -> Rig {
   var rig = Rig {
     mailbox: Mailbox.new(alarm_capacity),
-    values: Table.new(page_count * page_size),
+    values: Table.new(page_count * page_size, value_cost),
     tray: Tray.new(alarm_capacity),
   }
 
@@ -117,4 +122,37 @@ test "once it's open, a mailbox never needs more memory, even when it's as full 
   )
 
   expect allocated == 0 and rig.tray.latest.size == 178
+}
+
+type LargeCost = Int where 9 <= it <= 8192
+type Budget = Int where 1 <= it <= 8192
+
+// What's done with the bus locked while a delivery is under way.
+type Visit = gather(Budget) | post(u8, Level) | opt_out(u8)
+
+test "a publisher copies at most one large value, and a reader at most one beyond its budget" (
+  value_cost: LargeCost,
+  visits: List<Visit>,
+) {
+  var rig = Rig.new(4, page_count: 4, members: u64.max_value(), value_cost: value_cost)
+  for id in 0..256 { rig.post(u32(id)) }
+  rig.mailbox.cut(edit rig.tray, edit rig.values)
+  for visit in visits {
+    before = rig.mailbox.tray.latest.size
+    var allowed = 1
+    match visit {
+      :gather(budget) => {
+        _ = rig.mailbox.gather(rig.values, budget)
+        allowed += budget / value_cost
+      }
+      :post(id, level) => rig.post(id, level)
+      :opt_out(id) => if rig.mailbox.is_listening(id / page_size) {
+        rig.mailbox.opt_out_if_behind(id / page_size, id, rig.values)
+      }
+    }
+
+    expect rig.mailbox.tray.latest.size - before <= allowed
+  }
+
+  expect rig.read_stream().sorted() == List.filled_by(256, id => id + 1)
 }

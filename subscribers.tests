@@ -308,6 +308,9 @@ fn World.collect_once(edit self, seat: Seat) {
 
 fn compare_with_log(steps: [Step], names_per_step: Int = 2) {
   var bus = Bus<Int>.new(256 * Name.all.size), world = World {}
+
+  // With the second cost, the bus takes its values for large ones, and copies them singly.
+  bus.values = Table.new(bus.max_names, value_cost: each(1, 9))
   bus.names_per_step = names_per_step
   with Modeled = bus {
     for step in steps { world.run(step) }

@@ -15,7 +15,12 @@ import ./updates { Level, TopicId, Update }
 // A sequence of 0 marks a topic that has never had a value.
 data Slot<T: Plain> { value: T, sequence: Int }
 
+// Values that cost more than this are too large to copy a page at a time.
+const most_page_value_cost = 8
+
 pub type Table<T: Plain> {
+  // Copying one of its values costs about as much as copying this many small ones.
+  pub readonly value_cost: Size,
   pub readonly last_sequence: Int = 0,
   // There's no T to fill a slot with until one is published, so this ends at the last topic that
   // has had a value.
@@ -61,16 +66,18 @@ pub spec fn Table.is_armed(self, id: TopicId) -> Bool {
   id < @gates.size and @gates[id] & armed != 0
 }
 
-pub fn Table.new(max_names: Size) -> Table<T> {
+pub fn Table.new(max_names: Size, value_cost: Size = 1) -> Table<T> {
   claim result.history.is_empty() and result.end() == 0
 
-  var new = Table<T> {}
+  var new = Table<T> { value_cost }
 
   // Growing these later would hold up every publisher while they were moved.
   new.slots.reserve_exact(max_names)
   new.gates.reserve_exact(max_names.round_up(page_size))
   new
 }
+
+pub fn Table.has_large_values(self) -> Bool { @value_cost > most_page_value_cost }
 
 pub fn Table.add_page(edit self) {
   claim identical(@history, old @history)

@@ -21,3 +21,28 @@ pub fn time_of(work: fn()) -> Duration {
 pub fn spin() {
   tasks.limit_waits(longest_timed, () => for _ in 0..5000 { _ = tasks.deadline_left() })
 }
+
+// Returns how many values of a type can be copied in about 30 us, or none if `most` can. A package
+// can't ask for a type's size, so this tries ever larger copies, which takes about 10 ms if
+// it gets to one that's too slow.
+pub fn quick_copy_limit<T: Plain>(most: Size) -> Size? {
+  var count = 1, room = List<T?>()
+  while count < most {
+    room.grow_to(4 * count, none)
+    if not is_quick_to_copy(edit room) { return count }
+    count *= 2
+  }
+
+  none
+}
+
+// Returns whether half of the room can be copied 32 times within one tick. A try can be interrupted
+// or begin just before a tick, but nothing can make a slow copy look quick.
+fn is_quick_to_copy<T: Plain>(edit room: [T]) -> Bool {
+  half = room.size / 2
+  for _ in 0..4 {
+    if time_of(() => for _ in 0..32 { room.copy_items(0, half, half) }) == 0s { return true }
+  }
+
+  false
+}

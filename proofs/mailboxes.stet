@@ -70,10 +70,11 @@ spec fn is_gathered<T: Plain>(
   )
 }
 
-// Copying what's owed of one watch takes a delivery that much further.
+// Copying some of what's owed of one watch takes a delivery that much further.
 proof fn gathers_watch<T: Plain>(
   mailbox: Mailbox<T>,
   at: Int,
+  copied: u64,
   copies: [Update<T>],
   history: [Update<T>],
 ) {
@@ -81,12 +82,12 @@ proof fn gathers_watch<T: Plain>(
   spec earlier = mailbox.tray.latest
 
   require 0 <= at < mailbox.watches.size, mailbox.is_cut, mailbox.follows(history)
-  require earlier.is_prefix_of(copies)
+  require earlier.is_prefix_of(copies), copied & ~watch.owed == 0
   require are_latest(
     copies[earlier.size..],
     history,
     mailbox.delivered_sequence,
-    id => Group { page: watch.page, members: watch.owed }.has(id),
+    id => Group { page: watch.page, members: copied }.has(id),
   )
 
   claim is_gathered(
@@ -94,7 +95,7 @@ proof fn gathers_watch<T: Plain>(
     mailbox.last_cut,
     mailbox.delivered_sequence,
     mailbox.positions,
-    mailbox.watches.with_item_at(at, Watch { ..watch, owed: 0 }),
+    mailbox.watches.with_item_at(at, Watch { ..watch, owed: watch.owed & ~copied }),
   )
 
   owed_values_are_kept(mailbox, history)
@@ -291,6 +292,35 @@ pub proof fn marks_add_up(first: Watch, second: Watch, third: Watch, topic: u64)
   claim if first.awaited() & topic != 0 { first.members & topic != 0 }
   claim if first != second or first.awaited() & topic != 0 and topic & ~third.unread == 0 {
     has_more_unread(third, first)
+  }
+}
+
+proof fn marks_stay_apart(before: Watch, after: Watch, topics: u64) {
+  require before.unread & ~before.members == 0, before.unread & before.owed == 0
+  require topics & ~before.members == 0, topics & before.owed == 0
+  require after.members == before.members, after.owed == before.owed
+  require after.unread == marked(before.unread, topics, before.members & ~before.owed)
+  claim after.unread & ~after.members == 0 and after.unread & after.owed == 0
+  claim before.unread & ~after.unread == 0 and topics & ~after.unread == 0
+}
+
+// If any topic was owed, then one that wasn't unread has been copied, and so can be marked.
+proof fn marks_more(before: Watch, after: Watch, first: u64) {
+  require before.awaited() != 0, before.unread & before.owed == 0
+  require before.owed & ~before.members == 0, before.unread & ~before.members == 0
+  require first & ~before.owed == 0, (first == 0) == (before.owed == 0)
+  require after.owed == 0 or after.owed == before.owed & ~first
+  require after.unread == before.members & ~after.owed
+  claim has_more_unread(after, before)
+}
+
+proof fn owes_less(before: Watch, after: Watch, topic: u64, copied: u64) {
+  require before.owed & ~before.members == 0, before.unread & before.owed == 0
+  require after == Watch { ..before, owed: before.owed & ~copied }
+  claim after.owed & ~after.members == 0 and after.unread & after.owed == 0
+  claim if copied == before.owed & topic { after.owed == before.owed & ~topic }
+  claim every k in 0..64 {
+    has_bit(after.owed, k) == (has_bit(before.owed, k) and not has_bit(copied, k))
   }
 }
 
