@@ -330,6 +330,32 @@ test "with_subscription unsubscribes, whether its body returns or fails" {
   expect Telemetry.detach.calls.size == 2
 }
 
+// Whether the bus has no mailbox in its first few seats, which are the ones that it fills first.
+fn has_free_seats(count: Size) -> Bool {
+  List.filled_by(count, _ => subscribe(Telemetry, [""], 0).ticket.seat)
+    == List.filled_by(count, n => n)
+}
+
+fn change_branches(is_failing: Bool, is_tidy: Bool) {
+  with_subscription(Telemetry, ["sat1"], 4, (edit console) => {
+    first = replace(edit console, subscribe(Telemetry, ["sat2"], 4))
+    if is_tidy { first.unsubscribe(Telemetry) }
+    if is_failing { fail ScreenBroke {} }
+  })
+}
+
+test "with_subscription frees its mailbox, even if its body replaces the console" {
+  publish("sat1/wheel", 1)
+  (is_failing, is_tidy) = (each(false, true), each(false, true))
+  for _ in 0..10 {
+    var has_failed = false
+    change_branches(is_failing, is_tidy) catch ScreenBroke(_) { has_failed = true }
+    expect has_failed == is_failing
+  }
+
+  expect has_free_seats(20)
+}
+
 test "a console that keeps crashing and being restarted leaves no mailboxes behind" {
   sim.allow_panics(3)
   for _ in 0..3 {
