@@ -356,6 +356,100 @@ test "with_subscription frees its mailbox, even if its body replaces the console
   expect has_free_seats(20)
 }
 
+// What a scoped subscription's body does with its console, and with spares that outlast the scope.
+type Move =
+  | replace_console
+  | swap_with_spare(u8)
+  | unsubscribe_spare(u8)
+  | drop_spare(u8)
+  // Opens another scope, which may trade consoles with this one.
+  | nest(Bool)
+
+// is_open has every subscription that there has been, and whether it should still have a mailbox.
+type Desk { spares: List<Subscriber<Int>> = [], is_open: Map<Ticket, Bool> = Map() }
+
+fn Desk.scope(edit self, moves: [Move], is_failing: Bool) {
+  with_subscription(Telemetry, [""], 4, (edit console) => {
+    given = console.ticket
+    for move in moves { @make(move, edit console) }
+    for ticket in [given, console.ticket] { @is_open[ticket] = false }
+    if is_failing { fail ScreenBroke {} }
+  })
+}
+
+fn Desk.make(edit self, move: Move, edit console: Subscriber<Int>) {
+  match move {
+    :replace_console => {
+      @spares.push(replace(edit console, subscribe(Telemetry, [""], 4)))
+      @is_open[console.ticket] = true
+    }
+    :swap_with_spare(n) => if not @spares.is_empty() {
+      swap(edit console, edit @spares[n % @spares.size])
+    }
+    :unsubscribe_spare(n) => if not @spares.is_empty() {
+      spare = @spares.remove(n % @spares.size)
+      @is_open[spare.ticket] = false
+      spare.unsubscribe(Telemetry)
+    }
+    :drop_spare(n) => if not @spares.is_empty() { _ = @spares.remove(n % @spares.size) }
+    :nest(is_trading) => with_subscription(Telemetry, [""], 4, (edit inner) => {
+      @is_open[inner.ticket] = false
+      if is_trading { swap(edit inner, edit console) }
+      @is_open[inner.ticket] = false
+    })
+  }
+}
+
+test "a scope ends the subscription that it gave and the one that it holds, and no other" (
+  scopes: List<(List<Move>, Bool)>,
+) {
+  var desk = Desk {}
+  for (moves, is_failing) in scopes {
+    var has_failed = false
+    desk.scope(moves, is_failing) catch ScreenBroke(_) { has_failed = true }
+    expect has_failed == is_failing
+    for ticket, is_open in desk.is_open { expect Telemetry.has_subscriber(ticket) == is_open }
+  }
+}
+
+test "a scope frees its own mailbox, even if it's left holding another bus's console" {
+  var other: Subscriber<Int>? = none
+  with Telemetry = Bus<Int>.new(4) { other = subscribe(Telemetry, [""], 4) }
+  expect with_subscription(Telemetry, [""], 4, (edit console) => {
+    console = other.take() else panic("the body runs once")
+  }) fails Problem.wrong_bus
+
+  expect has_free_seats(1)
+}
+
+shared port Handover = Shelf { put, collect }
+
+type Shelf { console: Subscriber<Int>? = none }
+
+fn Shelf.put(edit self, take console: Subscriber<Int>) { @console = console }
+
+fn Shelf.collect(edit self) -> Subscriber<Int>? { @console.take() }
+
+test "a task that waits on a scope's console is told when the scope ends" with Handover = Shelf {} {
+  sim.set_max_delay(0ms)
+  start = Clock.monotonic()
+  _ = tasks.all(
+    () => with_subscription(Telemetry, [""], 4, (edit console) => {
+      _ = next(edit console)
+      Handover.put(replace(edit console, subscribe(Telemetry, [""], 4)))
+      _ = tasks.sleep(2s)
+    }),
+    () => {
+      _ = tasks.sleep(1s)
+      var console = Handover.collect() else panic("it has been handed over")
+      expect next(edit console, 1m) fails Problem.wrong_bus
+      console.unsubscribe(Telemetry)
+    },
+  )
+
+  expect Clock.monotonic() - start == 2s
+}
+
 test "a console that keeps crashing and being restarted leaves no mailboxes behind" {
   sim.allow_panics(3)
   for _ in 0..3 {
