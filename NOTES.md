@@ -28,6 +28,7 @@ None.
 15. No delivery has just a part of the updates from acknowledging one branch.
 16. Acknowledging a branch never clears a raise that's later than the sequence that I gave.
 17. However large my values are, my reading holds up a publisher only briefly.
+18. The mailbox that `with_subscription` opened is freed, whatever its body did with the console.
 
 ## Other rules
 - The publisher gives each value its level. The bus knows nothing of limits.
@@ -58,6 +59,10 @@ None.
 - Any other `receive` in a canceled task fails, even the first, and leaves what's unread for later.
 - A closed bus refuses to publish. A late subscriber gets the final picture, and then the end.
 - A topic or a subscriber is refused by any bus but its own.
+- When the body of `with_subscription` returns or fails, the subscription that it was given ends,
+  wherever it is, and so does the one that the body is left holding. Either may have ended already.
+  A subscriber that outlives its subscription is refused as another bus's would be, even in a
+  `receive` that was waiting, but unsubscribing it is no error.
 - If a panic or a limit stops `with_subscription`, its mailbox is freed when anyone next subscribes.
   A subscriber from `subscribe` keeps its mailbox until it's unsubscribed, even if it's dropped.
 

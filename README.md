@@ -77,7 +77,7 @@ To try it: `stet build demo/main.stet -o tmp/demo && tmp/demo`.
 | `Telemetry.publish_all(samples)` | Posts a frame of values under one lock. No delivery has just a part of it. |
 | `Telemetry.name_of(id)` | Returns the name for an update's `topic_id`. It locks the bus, so a busy console should keep the answers. |
 | `Telemetry.close()` | Ends publishing. Subscribers still get what they haven't read. |
-| `with_subscription(Telemetry, branches, alarm_capacity, body)` | Subscribes while `body` runs. The branch `""` has every name. `subscribe` and `unsubscribe` do the same by hand, but then nothing frees the mailbox of a console that crashes. |
+| `with_subscription(Telemetry, branches, alarm_capacity, body)` | Subscribes while `body` runs. If the body replaces its console, both subscriptions end. The branch `""` has every name. `subscribe` and `unsubscribe` do the same by hand, but then nothing frees the mailbox of a console that crashes. |
 | `console.receive(Telemetry, timeout)` | Waits for news and takes all of it. It returns false once the bus is closed and read to its end. The timeout is optional, and `0s` polls. |
 | `console.delivery()` | Returns what `receive` took: `:opening`, `:changes` or `:overflowed`. |
 | `console.acknowledge(Telemetry, acknowledgements)` | Acknowledges raises, for every console. No delivery has just a part of the list. |

@@ -263,7 +263,7 @@ internal fn Bus.attach(edit self, take subscription: Subscription<T>) -> Ticket 
 }
 
 // Returns the subscription, so that its memory is freed after the lock is released.
-internal fn Bus.detach(edit self, ticket: Ticket) -> Subscription<T> fails Problem {
+internal fn Bus.detach(edit self, ticket: Ticket) -> Subscription<T> fails Problem uses tasks {
   claim succeeds == (old @subscriptions).has(ticket)
   claim if succeeds {
     @subscriptions.seats[ticket.seat] is none
@@ -272,7 +272,11 @@ internal fn Bus.detach(edit self, ticket: Ticket) -> Subscription<T> fails Probl
     identical(self, old self)
   }
 
-  @subscriptions.remove(ticket) else fail Problem.wrong_bus
+  subscription = @subscriptions.remove(ticket) else fail Problem.wrong_bus
+
+  // A scope can end while another task is waiting on its subscriber.
+  if subscription.is_reader_waiting { subscription.key.wake_all() }
+  subscription
 }
 
 // Frees the mailboxes of consoles that were stopped before they could unsubscribe.
@@ -281,6 +285,8 @@ internal fn Bus.detach_abandoned(edit self) uses tasks {
 
   @subscriptions.remove_abandoned()
 }
+
+internal fn Bus.own_key(self) -> tasks.Notify { @key }
 
 internal fn Bus.has_subscriber(self, ticket: Ticket) -> Bool { @subscriptions.has(ticket) }
 

@@ -14,6 +14,7 @@ const step_time = 100us
 
 // One reader's end of a subscription.
 pub unique type Subscriber<T: Plain> {
+  bus_key: tasks.Notify,
   ticket: Ticket,
   // What was last collected, which deliveries borrow from.
   tray: Tray<T>,
@@ -43,6 +44,9 @@ pub data Overflow<T: Plain> {
 
 // Subscribes for as long as `body` runs, and unsubscribes when it returns or fails. If a panic or a
 // limit stops it, its mailbox is freed when anyone next subscribes.
+//
+// The body may replace its subscriber, to change branches. Then both subscriptions end: the one
+// that it was given, wherever that is now, and the one that it's left holding.
 pub fn with_subscription<T: Plain, R: Owned, E>(
   bus: port Bus<T>,
   branches: [Str],
@@ -51,13 +55,25 @@ pub fn with_subscription<T: Plain, R: Owned, E>(
 ) -> R fails Problem | E uses tasks {
   var subscriber = attach(bus, branches, alarm_capacity, tasks.current_unit())
   _ = subscriber.collect(bus)
+  given = subscriber.ticket
   outcome = body(edit subscriber) catch failure {
-    subscriber.unsubscribe(bus)
+    end_scope(bus, given, subscriber)
     fail failure
   }
 
-  subscriber.unsubscribe(bus)
+  end_scope(bus, given, subscriber)
   outcome
+}
+
+// The one that was given goes first, since the one that's held is refused if it's another bus's.
+fn end_scope<T: Plain>(bus: port Bus<T>, given: Ticket, take held: Subscriber<T>) {
+  if held.ticket != given { ensure_detached(bus, given) }
+  held.unsubscribe(bus)
+}
+
+// A scope's subscription can be ended both by its subscriber and by the scope, in either order.
+fn ensure_detached<T: Plain>(bus: port Bus<T>, ticket: Ticket) {
+  _ = bus.detach(ticket) catch :wrong_bus {}
 }
 
 // Subscribes to some branches, such as "sat1/power", or to "" for everything, and takes the opening
@@ -85,6 +101,7 @@ fn attach<T: Plain>(
   // A cleanup can't call a port that's a parameter, so newcomers tidy up after those that crashed.
   bus.detach_abandoned()
   Subscriber {
+    bus_key: bus.own_key(),
     ticket: bus.attach(Subscription.new(branches, alarm_capacity, owner)),
     tray: Tray.new(alarm_capacity),
   }
@@ -153,7 +170,11 @@ pub fn Subscriber.acknowledge_branch(
   bus.acknowledge_branch(@ticket, @has_received, branch, sequence)
 }
 
-pub fn Subscriber.unsubscribe(take self, bus: port Bus<T>) fails Problem { _ = bus.detach(@ticket) }
+// Frees the mailbox, unless the end of its `with_subscription` already has.
+pub fn Subscriber.unsubscribe(take self, bus: port Bus<T>) fails Problem {
+  if bus.own_key() != @bus_key { fail Problem.wrong_bus }
+  ensure_detached(bus, @ticket)
+}
 
 // Fills the tray with the next delivery. That has a bounded number of steps, so a task that's
 // canceled meanwhile finishes it.
