@@ -206,8 +206,9 @@ reader hasn't reached copies it first.
 
 With larger values, a step has fewer of them: about half a megabyte, and at least one value. A
 package can't ask for a type's size, so `Bus.new` times some copies, which takes up to 0.3 ms for
-small values and about 10 ms for large ones. With 20,000 spectra of 8 KB, a publisher's longest wait
-was about 1 ms beside one console, 3 ms beside three, and 5 ms beside eight.
+small values and about 10 ms for large ones. For that reason it can't be called while a lock is
+held, as in a locked type's method. With 20,000 spectra of 8 KB, a publisher's longest wait was 1 to
+3 ms beside one console or three, and about 5 ms beside eight.
 
 The other tasks on the reader's thread run between the steps too, as long as they're quick. After a
 slow turn of theirs, the reader keeps the thread for a while, and spins for about 0.2 ms between
@@ -252,6 +253,9 @@ a large bus:
   never noticed if first values are published in the order of registering.
 - If the names have more different parts or branches than `max_names`, a `register` has to regrow a
   table now and then. With a million names, that took up to 40 ms.
+
+Adding a name holds the lock for about 50 ns for each console, so 10,000 names take half a second
+beside 1,000 of them.
 
 A list of acknowledgements holds the lock from start to finish, as a frame does. In
 bench/acknowledging.stet, each took 18 ns in the order of their ids and 100 to 130 ns in a random
@@ -345,7 +349,8 @@ rules.stet has the spec's rules as claims, and histories.stet has the words that
 - They bound how many items are kept, and not bytes, or how long any call takes or holds the lock.
 - They're about calls that return, so they don't rule out a panic. Indexes and counters are checked
   at run time.
-- They're for the types of value that this repository uses, which are Int, F64 and one record.
+- They're for the types of value that this repository uses, which are Int, F64, one record and one
+  array.
 
 `stet prove` takes a few minutes on a new machine. A function with a `proved require` is `internal`,
 since every program that imports the package would otherwise have to prove it again.
@@ -358,9 +363,11 @@ The layer between a console and the bus, in subscribers.stet, is only tested. Th
 - That `subscribe` and `receive` come to an end, and `receive` hands each delivery over once. What
   `delivery()` returns is proved for `collect_unlocked`, a copy of a reader's step with no lock.
 - That a waiting console is woken, a busy one lets other tasks run, and timeouts and canceling work.
+- That a large delivery waits through only a few turns of its thread's slow tasks.
+- That `with_subscription` frees its mailbox, whatever its body does with the console.
 
 Which reason a refusal gives is only tested too, and so is spotting a name or a branch with an empty
-part. These are the main tests:
+part, and how much is copied with the lock held. These are the main tests:
 
 - subscribers.tests compares each delivery with a plain log of everything published, over generated
   steps that also publish and acknowledge in the middle of a delivery. The log keeps every waiting
@@ -374,7 +381,14 @@ part. These are the main tests:
 - bus.tests counts how many values visit the mailboxes of consoles that have fallen behind. It also
   checks that publishing and acknowledging a list allocate nothing, that a branch takes no more for
   many raises than for none, and that the bus's memory stays fixed while consoles come and go.
-  mailboxes.tests checks that reading allocates nothing once a mailbox is open.
+  mailboxes.tests checks that reading allocates nothing once a mailbox is open, and counts the large
+  values that a publisher or a reader copies at a time.
+- telemetry.tests has generated deliveries beside displays of any speed, and generated bodies for
+  `with_subscription`. test/shared_thread.stet and test/changing_branches.stet try those at full
+  size.
+- test/large_values.stet fails unless a publisher of 8 KB values waits less than 10 ms, in two runs
+  in a row. test/many_consoles.stet fails if ten times the consoles make registering, publishing or
+  subscribing thirty times as slow.
 - test/stalled_consoles.stet fails if the built bus publishes ten times as slowly beside 1,000
   stalled consoles as it does without them, with or without a plotter that keeps up. It does the
   same for acknowledging a list. test/small_branch.stet fails if a branch of ten names takes ten
