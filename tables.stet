@@ -180,6 +180,7 @@ pub inline fn Table.store_while_quiet<T: Plain, Item: Plain>(
 
     (id, value, level) = parts_of(item)
     if id >= slots.size or not is_quiet_at(gates[id], level) { break }
+    spec before = slots
     sequence += 1
     slots[id] = Slot { value, sequence }
     spec update = Update {
@@ -191,12 +192,23 @@ pub inline fn Table.store_while_quiet<T: Plain, Item: Plain>(
       unacknowledged_level: level_in(gates[id] >> 5),
     }
 
+    proof keeps_other_values(before, slots, gates, id)
+    prove identical(value_in(slots, gates, id), update)
     proof histories.after_next(history, update)
     spec history = history + [update]
   }
 
   @history = proof_only(history)
   sequence - replace(edit @last_sequence, sequence)
+}
+
+// Writing one slot changes no other topic's value. The prover needs this said if values are arrays.
+proof fn keeps_other_values<T: Plain>(before: [Slot<T>], slots: [Slot<T>], gates: [Gate], id: Int) {
+  require 0 <= id < before.size, slots.size == before.size
+  require identical(slots, before.with_item_at(id, slots[id]))
+  claim every other: TopicId {
+    other == id or identical(value_in(slots, gates, other), value_in(before, gates, other))
+  }
 }
 
 // Returns the update that a value will be, if it's the next to be stored.

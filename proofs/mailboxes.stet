@@ -336,6 +336,8 @@ proof fn joins_bits(before: u64, more: u64) {
 proof fn keeps_awaiting(before: Watch, after: Watch, added: u64) {
   require after.members == before.members | added, after.unread == before.unread
   claim if before.awaited() != 0 { after.awaited() != 0 }
+  claim if before.unread & ~before.members == 0 { after.unread & ~after.members == 0 }
+  claim if before.owed & ~before.members == 0 { before.owed & ~after.members == 0 }
 }
 
 proof fn keeps_bits(part: u64, whole: u64) {
