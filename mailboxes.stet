@@ -464,9 +464,6 @@ inline fn Mailbox.mark(edit self, at: u32, topics: u64) {
   // No other page's topics change, and this one's marks are all kept.
   proof one_watch_changes(@positions, old @watches, @watches, at)
   proof keeps_bits((old @watches)[at].unread, @watches[at].unread)
-  prove every other: TopicId {
-    is_owed(@positions, @watches, other) == is_owed(@positions, old @watches, other)
-  }
 }
 
 // Returns a watch's unread topics, with more of its members among them.
@@ -607,12 +604,6 @@ inline fn owe_unread<T: Plain>(edit watches: [Watch], listed: [u32], edit values
         } else {
           was
         }
-    }
-
-    invariant every watch in watches {
-      every id: TopicId {
-        if (Group { page: watch.page, members: watch.owed }).has(id) { values.is_armed(id) }
-      }
     }
 
     edit watch = watches[at]

@@ -655,6 +655,8 @@ internal fn Subscriptions.collect(
     are_listeners(listeners, page, @seats, @added_count)
   } by {
     if before.seats[seat] is some(was) { mailboxes.marked_pages_are_quiet(was.mailbox, page) }
+
+    // A page gains this listener just if the cut makes it listen there again.
     adds_listener(before.listeners[page], listeners, page, before.seats, @seats, seat, @added_count)
   }
 

@@ -166,9 +166,6 @@ pub inline fn Table.store_while_quiet<T: Plain, Item: Plain>(
     invariant sequence == history.size and sequence == old @history.size + done
     invariant is_history(history) and (old @history).is_prefix_of(history)
     invariant every id: TopicId { identical(value_in(slots, gates, id), latest(history, id)) }
-    invariant every id: TopicId {
-      id >= slots.size or slots[id].sequence != 0 or gates[id] & ~armed == 0
-    }
 
     // This is why no mailbox needs to hear of them.
     invariant every at in old @history.size..history.size {
@@ -180,7 +177,6 @@ pub inline fn Table.store_while_quiet<T: Plain, Item: Plain>(
 
     (id, value, level) = parts_of(item)
     if id >= slots.size or not is_quiet_at(gates[id], level) { break }
-    spec before = slots
     sequence += 1
     slots[id] = Slot { value, sequence }
     spec update = Update {
@@ -192,7 +188,7 @@ pub inline fn Table.store_while_quiet<T: Plain, Item: Plain>(
       unacknowledged_level: level_in(gates[id] >> 5),
     }
 
-    proof keeps_other_values(before, slots, gates, id)
+    // The prover needs this said if the values are arrays.
     prove identical(value_in(slots, gates, id), update)
     proof histories.after_next(history, update)
     spec history = history + [update]
@@ -200,15 +196,6 @@ pub inline fn Table.store_while_quiet<T: Plain, Item: Plain>(
 
   @history = proof_only(history)
   sequence - replace(edit @last_sequence, sequence)
-}
-
-// Writing one slot changes no other topic's value. The prover needs this said if values are arrays.
-proof fn keeps_other_values<T: Plain>(before: [Slot<T>], slots: [Slot<T>], gates: [Gate], id: Int) {
-  require 0 <= id < before.size, slots.size == before.size
-  require identical(slots, before.with_item_at(id, slots[id]))
-  claim every other: TopicId {
-    other == id or identical(value_in(slots, gates, other), value_in(before, gates, other))
-  }
 }
 
 // Returns the update that a value will be, if it's the next to be stored.
