@@ -185,7 +185,8 @@ fn main() {
 
 It covers the raises up to and including that sequence, and a later one keeps waiting. The sequence
 needn't be one of those names', and 0 or less covers nothing. If you leave it out, the call covers
-raises up to the instant of the console's last delivery, whether or not the controller has seen them.
+raises up to the instant of the console's last delivery, whether or not the controller has seen
+them.
 
 Each name whose unacknowledged level is lowered publishes one routine update, in the order of their
 ids, and no delivery has just a part of them. A call that's refused changes nothing, and fails with
